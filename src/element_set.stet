@@ -1,0 +1,102 @@
+// An element set, and the two lines that it's written in:
+//
+//     1 SATELLITE EPOCH ELEMENT-NUMBER CHECK-DIGIT
+//     2 SATELLITE ELEMENTS CHECK-DIGIT
+//
+// The relay doesn't interpret the elements, and passes both lines on exactly as they came.
+must not panic
+
+import time
+
+pub const max_line_size = 256
+
+pub type Satellite = Int where 1 <= it <= 999_999_999
+
+pub table Field | label: Str {
+  line_1        | "line-1"
+  line_2        | "line-2"
+  check_digit_1 | "check-digit-1"
+  check_digit_2 | "check-digit-2"
+  satellite     | "satellite"
+  epoch         | "epoch"
+  number        | "element-number"
+}
+
+pub data Invalid { field: Field }
+
+// Only `parse` makes one of these.
+pub type ElementSet {
+  pub readonly satellite: Satellite,
+  pub readonly epoch: Moment,
+  pub readonly number: Int,
+  pub readonly line_1: Text,
+  pub readonly line_2: Text,
+}
+  claim ends_with_check_digit(@line_1.bytes) and ends_with_check_digit(@line_2.bytes)
+
+// The last character is the sum of the digits and minus signs before it, modulo ten.
+pub spec fn ends_with_check_digit(line: [u8]) -> Bool {
+  last = line.last() else return false
+  Int(last) - '0' == digits_and_minus_signs(line[..line.size - 1]) % 10
+}
+
+spec fn digits_and_minus_signs(text: [u8]) -> Int {
+  text.sum(byte => if '0' <= byte <= '9' { Int(byte) - '0' } else { 0 })
+    + text.count(byte => byte == '-')
+}
+
+fn has_right_check_digit(line: [u8]) -> Bool {
+  claim result == ends_with_check_digit(line)
+
+  last = line.last() else return false
+  var sum = 0
+  for at, byte in line[..line.size - 1] {
+    invariant sum == digits_and_minus_signs(line[..at])
+
+    if byte is '0'..='9' { sum += byte - '0' }
+    if byte == '-' { sum += 1 }
+  }
+
+  Int(last) == '0' + sum % 10
+}
+
+pub fn parse(line_1: [u8], line_2: [u8]) -> ElementSet fails Invalid {
+  claim if succeeds {
+    result.line_1.bytes == line_1 and result.line_2.bytes == line_2
+  }
+
+  // Check digits come first, since damage on the way can make any other field look wrong.
+  if not has_right_check_digit(line_1) { fail Invalid { field: :check_digit_1 } }
+  if not has_right_check_digit(line_2) { fail Invalid { field: :check_digit_2 } }
+  text_1 = printable(line_1) else fail Invalid { field: :line_1 }
+  text_2 = printable(line_2) else fail Invalid { field: :line_2 }
+
+  (words_1, words_2) = (text_1.words().list(), text_2.words().list())
+  ["1", satellite_1, epoch, number, digit_1] = words_1 else fail Invalid { field: :line_1 }
+  ["2", satellite_2, _, .., digit_2] = words_2 else fail Invalid { field: :line_2 }
+
+  // Otherwise a line that has lost its check digit would pass one time in ten.
+  if digit_1.size != 1 { fail Invalid { field: :check_digit_1 } }
+  if digit_2.size != 1 { fail Invalid { field: :check_digit_2 } }
+
+  satellite = parse_satellite(satellite_1.bytes) else fail Invalid { field: :satellite }
+  if parse_satellite(satellite_2.bytes) != satellite { fail Invalid { field: :satellite } }
+
+  ElementSet {
+    satellite,
+    epoch: time.parse(epoch) else fail Invalid { field: :epoch },
+    number: number.parse_digits(10) else fail Invalid { field: :number },
+    line_1: text_1,
+    line_2: text_2,
+  }
+}
+
+pub fn parse_satellite(word: [u8]) -> Satellite? { Satellite.of(try word.parse_digits(10)) }
+
+// The satellite that a line names, whatever else is wrong with it.
+pub fn satellite_named_in(line: [u8]) -> Satellite? { parse_satellite(try line.words().get(1)) }
+
+// Stations are sent these lines, so a control character in one could pass for a line break.
+fn printable(line: [u8]) -> Str? {
+  if line.all(byte => byte is ' '..='~') { line.utf8() } else { none }
+}

@@ -1,0 +1,107 @@
+// These tests run the real main on a simulated network and clock.
+import server/scenarios { checkpoint, send_sigterm, write_bytes }
+import ./samples { push_request, Sample, sample, with_check_digit }
+
+with scenarios
+
+fn with_relay(scenario: fn()) {
+  scenarios.run(main, settings: ["--listen", "127.0.0.1:8090"], scenario)
+}
+
+// Sends text on the named connection, which stays open, and returns the reply.
+fn send(connection: Str, text: Str) -> Text {
+  write_bytes(connection, text, 40s).bytes().utf8_lossy()
+}
+
+fn push(sets: [Sample]) -> Text { send("tracker", push_request(sets)) }
+
+// ## Pushing
+
+test "a set is stored only if both its epoch and its element number advance" {
+  with_relay(() => {
+    expect push([sample(5, 10, 10)]) == "STORED 5\n"
+    for no_more in [9, 10] {
+      expect push([sample(5, no_more, 11)]) == "REFUSED 5 epoch not-advanced\n"
+      expect push([sample(5, 11, no_more)]) == "REFUSED 5 element-number not-advanced\n"
+      expect push([sample(5, no_more, no_more)]) == "REFUSED 5 epoch,element-number not-advanced\n"
+    }
+
+    expect push([sample(5, 11, 11)]) == "STORED 5\n"
+  })
+}
+
+test "each set of a push is judged by itself, in order" {
+  with_relay(() => {
+    expect push([sample(5, 2, 2), sample(5, 1, 3), sample(6, 1, 1), sample(5, 3, 3)])
+      == "STORED 5\nREFUSED 5 epoch not-advanced\nSTORED 6\nSTORED 5\n"
+  })
+}
+
+fn push_bodies(body_1: Str, body_2: Str) -> Text {
+  send("tracker", "PUSH 1\r\n{with_check_digit(body_1)}\r\n{with_check_digit(body_2)}\r\n")
+}
+
+test "satellites, epochs and numbers are compared by value, however they're spelled" {
+  with_relay(() => {
+    expect push_bodies("1 5 2027-01-07T08:00:00Z 9", "2 5 x") == "STORED 5\n"
+    expect push_bodies("1 005 2027-01-07T09:00:00+01:00 10", "2 05 x")
+      == "REFUSED 5 epoch not-advanced\n"
+    expect push_bodies("1 5 2027-01-07T08:00:00.0000009Z 10", "2 5 x")
+      == "REFUSED 5 epoch not-advanced\n"
+    expect push_bodies("1 5 2027-01-07T08:00:00.000001Z 10", "2 5 x") == "STORED 5\n"
+  })
+}
+
+// NOTES.md asks whether this should change.
+test "a set from the far future is stored, and nothing earlier replaces it" {
+  with_relay(() => {
+    expect push_bodies("1 5 9027-01-07T08:00:00Z 1", "2 5 x") == "STORED 5\n"
+    expect push([sample(5, 8, 2)]) == "REFUSED 5 epoch not-advanced\n"
+  })
+}
+
+test "a set with a wrong check digit is refused, and the connection goes on" {
+  with_relay(() => {
+    set = sample(5, 1, 1)
+    (line_1, line_2) = (set.line_1(), set.line_2())
+    expect send("tracker", "PUSH 1\n{line_1.replace("2027", "2028")}\n{line_2}\n")
+      == "REFUSED 5 check-digit-1 invalid\n"
+    expect send("tracker", "PUSH 1\n{line_1}\n{line_2.replace("-", "")}\n")
+      == "REFUSED 5 check-digit-2 invalid\n"
+    expect send("tracker", "PUSH 1\n\n\n") == "REFUSED ? check-digit-1 invalid\n"
+    expect push([set]) == "STORED 5\n"
+  })
+}
+
+// ## Connections
+
+test "a bad request closes the connection, and what follows it isn't run" {
+  with_relay(() => {
+    request = each("HELLO", "", "PUSH", "PUSH 0", "PUSH 1001", "push 1")
+    reply = write_bytes("stranger", "{request}\n{push_request([sample(5, 1, 1)])}", 1s)
+    expect reply.bytes() == "ERROR bad-request\n" and reply.is_closed()
+    expect push([sample(5, 1, 1)]) == "STORED 5\n"
+  })
+}
+
+test "a push that's cut off, or has a line that's too long, stores none of its sets" {
+  with_relay(() => {
+    first_half = "PUSH 2\n{sample(5, 1, 1).lines()}"
+    expect write_bytes("cut off", first_half, 1s).bytes() == ""
+    scenarios.close("cut off")
+
+    reply = write_bytes("wordy", "{first_half}{"1".repeat(257)}\n", 1s)
+    expect reply.bytes() == "ERROR line-too-long\n" and reply.is_closed()
+    expect push([sample(5, 1, 1)]) == "STORED 5\n"
+  })
+}
+
+test "a shutdown doesn't wait for an idle client" {
+  with_relay(() => {
+    expect push([sample(5, 1, 1)]) == "STORED 5\n"
+    since = checkpoint()
+    send_sigterm()
+    expect since.exit_codes() == [0]
+    expect checkpoint().at - since.at < 1000
+  })
+}

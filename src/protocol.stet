@@ -1,0 +1,43 @@
+// The words of requests and replies, which README.md describes.
+must not panic
+
+import ./element_set { Satellite }
+import ./relay { Refusal }
+
+// The most sets in one request or one reply.
+pub const max_sets = 1_000
+
+pub type SetCount = Int where 1 <= it <= max_sets
+
+// The first line of a request. A push goes on with two lines for each set.
+pub type Request = push(SetCount)
+
+pub fn parse_request(line: Str) -> Request? {
+  match line.words().list() {
+    ["PUSH", count] => :push(try SetCount.of(try count.parse_digits(10)))
+    else => none
+  }
+}
+
+// What became of one set of a push. The satellite is none if it couldn't be read.
+pub data Outcome { satellite: Satellite?, refusal: Refusal? }
+
+pub fn Outcome.satellite_word(self) -> Text {
+  if @satellite is some(satellite) { "{satellite}" } else { "?" }
+}
+
+// The field that failed, and what's wrong with it.
+pub fn explain(refusal: Refusal) -> (Str, Str) {
+  match refusal {
+    :invalid(field) => (field.label, "invalid")
+    :stale(:epoch) => ("epoch", "not-advanced")
+    :stale(:number) => ("element-number", "not-advanced")
+    :stale(:both) => ("epoch,element-number", "not-advanced")
+  }
+}
+
+pub fn push_reply(outcome: Outcome) -> Text {
+  refusal = outcome.refusal else return "STORED {outcome.satellite_word()}\n"
+  (field, problem) = explain(refusal)
+  "REFUSED {outcome.satellite_word()} {field} {problem}\n"
+}

@@ -1,0 +1,73 @@
+// Handles one connection: it reads each request, carries it out, and sends the reply.
+import net
+import tasks
+import server/listener
+import ./element_set
+import ./protocol { Outcome, Request, SetCount }
+import ./relay { Relay }
+
+// This has room for the most satellites that a request may name.
+const max_request_size = 16 << 10
+
+pub const options: listener.Options = listener.Options {
+  idle_timeout: 10m,
+  request_read_timeout: 60s,
+  shutdown_timeout: 4s,
+  files_per_connection: 0,
+  memory_per_connection: 2 << 20,  // The largest request and its reply.
+  limits: tasks.Limits { cpu: :per_slice(10s), memory: 16 << 20 },
+}
+
+pub fn handle_connection(edit connection: listener.Connection) {
+  loop {
+    connection.mark_idle()  // A shutdown doesn't wait for a connection that is between requests.
+    line = connection.read_line(max_request_size).utf8_lossy()
+
+    // After a bad request there's no telling where the next one begins, so the connection ends.
+    request = protocol.parse_request(line) else return connection.send("ERROR bad-request\n")
+    reply = carry_out(edit connection, request)
+    connection.send(reply)
+  }
+}
+
+fn carry_out(edit connection: listener.Connection, request: Request) -> Text {
+  match request {
+    :push(count) => {
+      offers = read_offers(edit connection, count)
+      offers.map(offer => protocol.push_reply(push(offer))).join("")
+    }
+  }
+}
+
+// Two lines that a tracker sent as a set.
+data Offer { line_1: List<u8>, line_2: List<u8> }
+
+// Reads all of a push before any of it is stored, so that one that's cut off changes nothing.
+fn read_offers(edit connection: listener.Connection, count: SetCount) -> List<Offer> {
+  var offers = List<Offer>()
+  for _ in 0..count {
+    line_1 = connection.read_line(element_set.max_line_size)
+    line_2 = connection.read_line(element_set.max_line_size)
+    offers.push(Offer { line_1, line_2 })
+  }
+
+  offers
+}
+
+fn push(offer: Offer) -> Outcome {
+  set = element_set.parse(offer.line_1, offer.line_2) catch invalid {
+    satellite = element_set.satellite_named_in(offer.line_1)
+    return Outcome { satellite, refusal: :invalid(invalid.field) }
+  }
+
+  Outcome { satellite: set.satellite, refusal: Relay.push(set) }
+}
+
+// The listener calls this whenever a connection ends, unless handle_connection returned normally.
+pub fn send_goodbye(socket: net.Conn, reason: listener.EndReason) {
+  match reason {
+    :full => _ = Net.write(socket, "ERROR busy\n")
+    :too_long => _ = Net.write(socket, "ERROR line-too-long\n")
+    :draining | :idle | :stopped(_) | :closed | :aborted => {}
+  }
+}

@@ -15,6 +15,10 @@ fn send(connection: Str, text: Str) -> Text {
 
 fn push(sets: [Sample]) -> Text { send("tracker", push_request(sets)) }
 
+fn pull(satellites: Str) -> Text { send("station", "PULL {satellites}\n") }
+
+fn lines_of(sets: [Sample]) -> Text { sets.map(set => set.lines()).join("") }
+
 // ## Pushing
 
 test "a set is stored only if both its epoch and its element number advance" {
@@ -26,6 +30,7 @@ test "a set is stored only if both its epoch and its element number advance" {
       expect push([sample(5, no_more, no_more)]) == "REFUSED 5 epoch,element-number not-advanced\n"
     }
 
+    expect pull("5") == "{sample(5, 10, 10).lines()}END\n"
     expect push([sample(5, 11, 11)]) == "STORED 5\n"
   })
 }
@@ -69,7 +74,25 @@ test "a set with a wrong check digit is refused, and the connection goes on" {
     expect send("tracker", "PUSH 1\n{line_1}\n{line_2.replace("-", "")}\n")
       == "REFUSED 5 check-digit-2 invalid\n"
     expect send("tracker", "PUSH 1\n\n\n") == "REFUSED ? check-digit-1 invalid\n"
+    expect pull("5") == "NONE 5\nEND\n"
     expect push([set]) == "STORED 5\n"
+  })
+}
+
+// ## Pulling
+
+test "a pull gives the freshest set for each satellite, in the order asked" {
+  with_relay(() => {
+    (older, newer, other) = (sample(5, 1, 1), sample(5, 2, 2), sample(6, 1, 1))
+    _ = push([older, other, newer])
+    expect pull("6 7 00005 6") == "{other.lines()}NONE 7\n{lines_of([newer, other])}END\n"
+  })
+}
+
+test "a pull may name 1,000 satellites, and no more" {
+  with_relay(() => {
+    expect pull(" 999999999".repeat(1_000)) == "NONE 999999999\n".repeat(1_000) + "END\n"
+    expect pull(" 5".repeat(1_001)) == "ERROR bad-request\n"
   })
 }
 
@@ -77,7 +100,7 @@ test "a set with a wrong check digit is refused, and the connection goes on" {
 
 test "a bad request closes the connection, and what follows it isn't run" {
   with_relay(() => {
-    request = each("HELLO", "", "PUSH", "PUSH 0", "PUSH 1001", "push 1")
+    request = each("HELLO", "", "PUSH", "PUSH 0", "PUSH 1001", "push 1", "PULL", "PULL 5 x")
     reply = write_bytes("stranger", "{request}\n{push_request([sample(5, 1, 1)])}", 1s)
     expect reply.bytes() == "ERROR bad-request\n" and reply.is_closed()
     expect push([sample(5, 1, 1)]) == "STORED 5\n"

@@ -1,7 +1,7 @@
 // The words of requests and replies, which README.md describes.
 must not panic
 
-import ./element_set { Satellite }
+import ./element_set { ElementSet, Satellite }
 import ./relay { Refusal }
 
 // The most sets in one request or one reply.
@@ -10,13 +10,22 @@ pub const max_sets = 1_000
 pub type SetCount = Int where 1 <= it <= max_sets
 
 // The first line of a request. A push goes on with two lines for each set.
-pub type Request = push(SetCount)
+pub type Request = push(SetCount) | pull(List<Satellite>)
 
 pub fn parse_request(line: Str) -> Request? {
-  match line.words().list() {
+  words = line.words().list()
+  match words {
     ["PUSH", count] => :push(try SetCount.of(try count.parse_digits(10)))
+    ["PULL", _, ..] => :pull(try parse_satellites(words[1..]))
     else => none
   }
+}
+
+fn parse_satellites(words: [Str]) -> List<Satellite>? {
+  if words.size > max_sets { return none }
+  var satellites = List<Satellite>()
+  for word in words { satellites.push(try element_set.parse_satellite(word)) }
+  satellites
 }
 
 // What became of one set of a push. The satellite is none if it couldn't be read.
@@ -41,3 +50,16 @@ pub fn push_reply(outcome: Outcome) -> Text {
   (field, problem) = explain(refusal)
   "REFUSED {outcome.satellite_word()} {field} {problem}\n"
 }
+
+pub fn pull_reply(satellites: [Satellite], sets: [ElementSet?]) -> Text {
+  require sets.size == satellites.size
+
+  var reply = ""
+  for i, found in sets {
+    reply.add(if found is some(set) { lines_of(set) } else { "NONE {satellites[i]}\n" })
+  }
+
+  reply + "END\n"
+}
+
+fn lines_of(set: ElementSet) -> Text { "{set.line_1}\n{set.line_2}\n" }

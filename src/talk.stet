@@ -36,6 +36,7 @@ fn carry_out(edit connection: listener.Connection, request: Request) -> Text {
       offers = read_offers(edit connection, count)
       offers.map(offer => protocol.push_reply(push(offer))).join("")
     }
+    :pull(satellites) => protocol.pull_reply(satellites, Relay.pull(satellites))
   }
 }
 

@@ -1,12 +1,28 @@
-// The freshest set for each satellite, and the rule for replacing one.
+// The freshest set for each satellite, the rule for replacing one, and the order they came in.
+import sorted
 import ./element_set { ElementSet, Satellite }
 
 // What didn't advance.
 pub type Stale = epoch | number | both
 
-pub type Catalog { sets: Map<Satellite, ElementSet> = Map() }
+// A place in the catalog's history, which is the number of sets that had been stored by then.
+pub type Point = Int where it >= 0
+
+// A set, and the point that storing it brought the catalog to.
+pub data Change { point: Point, set: ElementSet }
+
+pub type Catalog {
+  pub readonly held: Map<Satellite, Change> = Map(),
+  pub readonly latest: Point = 0,
+  by_point: sorted.SortedMap<Int, Satellite> = sorted.SortedMap.new(),
+}
   // A station is never given another satellite's orbit.
-  claim every satellite, set in @sets { set.satellite == satellite }
+  claim every satellite, change in @held { change.set.satellite == satellite }
+  claim every _, change in @held { change.point <= @latest }
+  // The index lists exactly the sets that are held.
+  claim @by_point.is_valid()
+  claim every satellite, change in @held { @by_point.get(change.point) == satellite }
+  claim every entry in @by_point.entries() { @held.get(entry.value)?.point == entry.key }
   // No satellite is ever dropped, or moved back to an older orbit.
   claim every method {
     every satellite: Satellite {
@@ -22,7 +38,7 @@ pub fn Catalog.new() -> Catalog { Catalog {} }
 pub fn Catalog.freshest(self, satellite: Satellite) -> read ElementSet? {
   claim if result is some(set) { set.satellite == satellite }
 
-  @sets.get(satellite)
+  (try @held.get(satellite)).set
 }
 
 // Returns none if the set may be stored.
@@ -43,12 +59,47 @@ pub fn Catalog.staleness(self, offered: ElementSet) -> Stale? {
   }
 }
 
-pub fn Catalog.store(edit self, take set: ElementSet) {
-  proved require @staleness(set) is none
-  claim @freshest(old set.satellite) == old set
+pub fn Catalog.store(edit self, take change: Change) {
+  proved require @staleness(change.set) is none
+
+  // So the set comes after every point that a station has been given.
+  proved require change.point > @latest
+
+  claim @held.get(old change.set.satellite) == old change and @latest == old change.point
   claim every other: Satellite {
-    other == old set.satellite or @freshest(other) == (old self).freshest(other)
+    other == old change.set.satellite or @held.get(other) == (old self).held.get(other)
   }
 
-  @sets[set.satellite] = set
+  (satellite, point) = (change.set.satellite, change.point)
+  if @held.put(satellite, change) is some(replaced) { _ = @by_point.remove(replaced.point) }
+  _ = @by_point.put(point, satellite)
+  @latest = point
+}
+
+// The sets that changed after one point and up to `until`, which is where to ask from next.
+pub data Page { changes: List<Change>, until: Point, has_more: Bool }
+
+pub type PageSize = Int where it > 0
+
+// Lists the oldest changes first. A set that has been replaced isn't listed.
+pub fn Catalog.changes_after(self, since: Point, max_changes: PageSize) -> Page {
+  // A station that goes on from `until` misses nothing.
+  claim every _, change in @held {
+    if since < change.point <= result.until { result.changes.has(change) }
+  }
+
+  claim if result.has_more { since < result.until < @latest } else { result.until == @latest }
+  claim every change in result.changes {
+    change.point > since and @held.get(change.set.satellite) == change
+  }
+
+  var changes = List<Change>(), until = since
+  for entry in @by_point.iter().greater_than(since) {
+    if changes.size == max_changes { return Page { changes, until, has_more: true } }
+    change = @held.get(entry.value) else panic("the index lists only sets that are held")
+    changes.push(change)
+    until = change.point
+  }
+
+  Page { changes, until: @latest, has_more: false }
 }

@@ -1,6 +1,7 @@
 // relay --listen HOST:PORT
 //
 // Keeps the freshest element set for each satellite. README.md describes the protocol.
+must only panic explicitly
 
 import cli
 import net

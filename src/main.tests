@@ -17,6 +17,8 @@ fn push(sets: [Sample]) -> Text { send("tracker", push_request(sets)) }
 
 fn pull(satellites: Str) -> Text { send("station", "PULL {satellites}\n") }
 
+fn since(point: Int) -> Text { send("station", "SINCE {point}\n") }
+
 fn lines_of(sets: [Sample]) -> Text { sets.map(set => set.lines()).join("") }
 
 // ## Pushing
@@ -96,11 +98,43 @@ test "a pull may name 1,000 satellites, and no more" {
   })
 }
 
+// ## Asking what has changed
+
+test "a station is given the freshest of each set that changed after its point" {
+  with_relay(() => {
+    expect since(0) == "END 0\n"
+    (older, other, newer) = (sample(5, 1, 1), sample(6, 1, 1), sample(5, 2, 2))
+    _ = push([older, other])
+    expect since(0) == "{lines_of([older, other])}END 2\n"
+
+    _ = push([other, newer])  // A refused set isn't a change.
+    expect since(0) == "{lines_of([other, newer])}END 3\n"
+    expect since(2) == "{newer.lines()}END 3\n"
+    expect since(3) == "END 3\n"
+    expect since(4) == "UNKNOWN-POINT\n"
+    expect since(3) == "END 3\n"
+  })
+}
+
+test "changes come 1,000 at a time, and one that's made between two pages isn't missed" {
+  with_relay(() => {
+    first_page = List.filled_by(1_000, i => sample(i + 1, 1, 1))
+    _ = push(first_page)
+    expect since(0) == "{lines_of(first_page)}END 1000\n"
+
+    _ = push([sample(2_000, 1, 1)])
+    expect since(0) == "{lines_of(first_page)}MORE 1000\n"
+    _ = push([sample(1, 2, 2)])
+    expect since(1_000) == "{lines_of([sample(2_000, 1, 1), sample(1, 2, 2)])}END 1002\n"
+  })
+}
+
 // ## Connections
 
 test "a bad request closes the connection, and what follows it isn't run" {
   with_relay(() => {
-    request = each("HELLO", "", "PUSH", "PUSH 0", "PUSH 1001", "push 1", "PULL", "PULL 5 x")
+    request =
+      each("HELLO", "", "PUSH", "PUSH 0", "PUSH 1001", "push 1", "PULL", "PULL 5 x", "SINCE -1")
     reply = write_bytes("stranger", "{request}\n{push_request([sample(5, 1, 1)])}", 1s)
     expect reply.bytes() == "ERROR bad-request\n" and reply.is_closed()
     expect push([sample(5, 1, 1)]) == "STORED 5\n"
@@ -122,9 +156,9 @@ test "a push that's cut off, or has a line that's too long, stores none of its s
 test "a shutdown doesn't wait for an idle client" {
   with_relay(() => {
     expect push([sample(5, 1, 1)]) == "STORED 5\n"
-    since = checkpoint()
+    before = checkpoint()
     send_sigterm()
-    expect since.exit_codes() == [0]
-    expect checkpoint().at - since.at < 1000
+    expect before.exit_codes() == [0]
+    expect checkpoint().at - before.at < 1000
   })
 }

@@ -1,6 +1,5 @@
 // The words of requests and replies, which README.md describes.
-must not panic
-
+import ./catalog { Page, Point }
 import ./element_set { ElementSet, Satellite }
 import ./relay { Refusal }
 
@@ -10,13 +9,14 @@ pub const max_sets = 1_000
 pub type SetCount = Int where 1 <= it <= max_sets
 
 // The first line of a request. A push goes on with two lines for each set.
-pub type Request = push(SetCount) | pull(List<Satellite>)
+pub type Request = push(SetCount) | pull(List<Satellite>) | since(Point)
 
 pub fn parse_request(line: Str) -> Request? {
   words = line.words().list()
   match words {
     ["PUSH", count] => :push(try SetCount.of(try count.parse_digits(10)))
     ["PULL", _, ..] => :pull(try parse_satellites(words[1..]))
+    ["SINCE", point] => :since(try Point.of(try point.parse_digits(10)))
     else => none
   }
 }
@@ -60,6 +60,13 @@ pub fn pull_reply(satellites: [Satellite], sets: [ElementSet?]) -> Text {
   }
 
   reply + "END\n"
+}
+
+pub fn since_reply(found: Page?) -> Text {
+  page = found else return "UNKNOWN-POINT\n"
+  var reply = ""
+  for change in page.changes { reply.add(lines_of(change.set)) }
+  reply + if page.has_more { "MORE {page.until}\n" } else { "END {page.until}\n" }
 }
 
 fn lines_of(set: ElementSet) -> Text { "{set.line_1}\n{set.line_2}\n" }

@@ -37,6 +37,7 @@ fn carry_out(edit connection: listener.Connection, request: Request) -> Text {
       offers.map(offer => protocol.push_reply(push(offer))).join("")
     }
     :pull(satellites) => protocol.pull_reply(satellites, Relay.pull(satellites))
+    :since(point) => protocol.since_reply(Relay.changes_after(point, protocol.max_sets))
   }
 }
 

@@ -1,31 +1,63 @@
-// relay --listen HOST:PORT
+// relay --listen HOST:PORT --data DIR
 //
 // Keeps the freshest element set for each satellite. README.md describes the protocol.
 must only panic explicitly
 
 import cli
 import net
+import system
 import tasks
+import server/config
 import server/listener
+import server/wal
+import ./catalog { Catalog }
+import ./records
 import ./relay { Relay }
 import ./talk
 
 data Options is cli.Cli {
   listen: net.Address,  // where trackers and stations connect
+  data: cli.File,       // the folder that keeps the sets
 }
 
-// The exit code is 2 for a bad option, and 1 for any other failure.
+// The exit code is 2 for a bad option, 3 if the data is in use, 4 if it's damaged, and 1 for any
+// other failure.
 fn main() {
-  Options { listen: address } = cli.read<Options>("relay")
-  with Relay = relay.State.new() {
-    has_listened = listener.serve(
-      address.host,
-      address.port,
-      talk.options,
-      port => Console.line("listening on {address.line_with_port(port)}"),
-      connection => talk.handle_connection(edit connection),
-      talk.send_goodbye,
-    )
-    if not has_listened { tasks.quit(1) }
+  system.private_file_modes()
+  Options { listen: address, data } = cli.read<Options>("relay")
+  config.reserve_port(address.host, address.port)  // Clients wait while the log is replayed.
+
+  var catalog = Catalog.new()
+  var log = wal.open(data.path(), "sets", saved => records.replay(edit catalog, saved))
+  with wal.Wal = edit log {
+    with Relay = relay.State.new(catalog) {
+      has_listened = tasks.cancel_when(() => serve(address), run_log)
+      if not has_listened { tasks.quit(1) }
+    }
   }
+}
+
+fn run_log() {
+  wal.run_writer(
+    checkpoint => {
+      Relay.dump(checkpoint)
+      true
+    },
+    saved => records.decode(saved) is not none,
+  )
+}
+
+fn serve(address: net.Address) -> Bool {
+  // A start after a crash makes a checkpoint. If serving began first, repeated crashes would keep
+  // the log growing.
+  while wal.is_checkpoint_due() and tasks.sleep(10ms) is :woke {}
+
+  listener.serve(
+    address.host,
+    address.port,
+    talk.options,
+    port => Console.line("listening on {address.line_with_port(port)}"),
+    connection => talk.handle_connection(edit connection),
+    talk.send_goodbye,
+  )
 }

@@ -1,11 +1,14 @@
-// These tests run the real main on a simulated network and clock.
-import server/scenarios { checkpoint, send_sigterm, write_bytes }
+// These tests run the real main on a simulated network, disk and clock.
+import tasks
+import server/scenarios {
+  checkpoint, kill, power_loss, send_sigterm, set_disk_fault, start, wait, write_bytes,
+}
 import ./samples { push_request, Sample, sample, with_check_digit }
 
 with scenarios
 
 fn with_relay(scenario: fn()) {
-  scenarios.run(main, settings: ["--listen", "127.0.0.1:8090"], scenario)
+  scenarios.run(main, settings: ["--listen", "127.0.0.1:8090", "--data", "data"], scenario)
 }
 
 // Sends text on the named connection, which stays open, and returns the reply.
@@ -13,11 +16,18 @@ fn send(connection: Str, text: Str) -> Text {
   write_bytes(connection, text, 40s).bytes().utf8_lossy()
 }
 
-fn push(sets: [Sample]) -> Text { send("tracker", push_request(sets)) }
+// Like `send`, but closes the connection afterwards, so that the next call works after a restart.
+fn call(connection: Str, request: Str) -> Text {
+  reply = write_bytes(connection, request, 40s)
+  if not reply.is_closed() { scenarios.close(connection) }
+  reply.bytes().utf8_lossy()
+}
 
-fn pull(satellites: Str) -> Text { send("station", "PULL {satellites}\n") }
+fn push(sets: [Sample]) -> Text { call("tracker", push_request(sets)) }
 
-fn since(point: Int) -> Text { send("station", "SINCE {point}\n") }
+fn pull(satellites: Str) -> Text { call("station", "PULL {satellites}\n") }
+
+fn since(point: Int) -> Text { call("station", "SINCE {point}\n") }
 
 fn lines_of(sets: [Sample]) -> Text { sets.map(set => set.lines()).join("") }
 
@@ -126,6 +136,124 @@ test "changes come 1,000 at a time, and one that's made between two pages isn't 
     expect since(0) == "{lines_of(first_page)}MORE 1000\n"
     _ = push([sample(1, 2, 2)])
     expect since(1_000) == "{lines_of([sample(2_000, 1, 1), sample(1, 2, 2)])}END 1002\n"
+  })
+}
+
+// ## Restarts and a failing disk
+
+type Stop = terminated | killed | power_cut
+
+fn restart(how: Stop) {
+  match how {
+    :terminated => send_sigterm()
+    :killed => kill()
+    :power_cut => power_loss()
+  }
+
+  start([])
+}
+
+test "after a restart the relay has the same sets at the same points, and goes on from them" {
+  with_relay(() => {
+    (other, newer, newest) = (sample(6, 1, 1), sample(5, 2, 2), sample(5, 3, 3))
+    _ = push([sample(5, 1, 1), other, newer, sample(6, 1, 9)])
+    restart(each(Stop.all))
+    expect since(0) == "{lines_of([other, newer])}END 3\n"
+    expect since(2) == "{newer.lines()}END 3\n"
+    expect push([sample(5, 2, 3), newest]) == "REFUSED 5 epoch not-advanced\nSTORED 5\n"
+    expect since(3) == "{newest.lines()}END 4\n"
+  })
+}
+
+test "a checkpoint drops the replaced sets from the disk, and keeps the rest" {
+  with_relay(() => {
+    (older, other, newer, later) =
+      (sample(5, 1, 1), sample(6, 1, 1), sample(5, 2, 2), sample(7, 1, 1))
+    _ = push([older, other, newer])
+    expect scenarios.count_files_containing(older.line_1()) == 1
+    wait(2h)
+    expect scenarios.count_files_containing(older.line_1()) == 0
+
+    _ = push([later])
+    restart(each(Stop.all))
+    expect since(0) == "{lines_of([other, newer, later])}END 4\n"
+    expect since(2) == "{lines_of([newer, later])}END 4\n"
+  })
+}
+
+test "a full disk refuses pushes, and stations are still served" {
+  with_relay(() => {
+    (older, newer) = (sample(5, 1, 1), sample(5, 2, 2))
+    _ = push([older])
+    before = checkpoint()
+    set_disk_fault(:full)
+    expect push([newer]) == "REFUSED 5 storage unavailable\n"
+    expect since(0) == "{older.lines()}END 1\n"
+    expect before.was_logged("can't save a set")
+
+    set_disk_fault(:ok)
+    wait(5s)
+    expect push([newer]) == "STORED 5\n"
+  })
+}
+
+test "stations are served after a crash, even if the disk is full" {
+  with_relay(() => {
+    _ = push([sample(5, 1, 1)])
+    kill()
+    set_disk_fault(:full)
+    start([])
+    expect pull("5") == "{sample(5, 1, 1).lines()}END\n"
+    expect push([sample(5, 2, 2)]) == "REFUSED 5 storage unavailable\n"
+  })
+}
+
+test "a set that a crash left unsynced isn't served until the disk has room to make it safe" {
+  with_relay(() => {
+    set_disk_fault(:slow(5s))
+    expect write_bytes("cut off", push_request([sample(5, 1, 1)]), 500ms).bytes() == ""
+    kill()
+    set_disk_fault(:full)
+    start([])
+    expect pull("5") == "ERROR unavailable\n"
+
+    set_disk_fault(:ok)
+    wait(1m)
+    expect pull("5") == "{sample(5, 1, 1).lines()}END\n"
+  })
+}
+
+test "nobody hears of a set before it's on disk" {
+  with_relay(() => {
+    set = sample(5, 1, 1)
+    set_disk_fault(:slow(5s))
+    for i, request in [push_request([set]), push_request([set]), "PULL 5\n", "SINCE 0\n"] {
+      expect write_bytes("client-{i}", request, 500ms).bytes() == ""
+    }
+
+    expect send("client-0", "") == "STORED 5\n"
+    expect send("client-1", "") == "REFUSED 5 epoch,element-number not-advanced\n"
+    expect send("client-2", "") == "{set.lines()}END\n"
+    expect send("client-3", "") == "{set.lines()}END 1\n"
+  })
+}
+
+// This runs many times, with a crash, a power loss, a full disk or a failed sync at each step.
+test "whatever fails, a set that was acknowledged or served is kept, and a refused one isn't" {
+  with_relay(() => {
+    (older, newer) = (sample(5, 1, 1), sample(5, 2, 2))
+    expect push([older]) == "STORED 5\n"
+    (reply, seen) = simulate(() => tasks.all(() => push([newer]), () => since(1)))
+
+    wait(1m)
+    held = since(0)
+    is_kept = held == "{newer.lines()}END 2\n"
+    expect is_kept or held == "{older.lines()}END 1\n"
+    if reply.starts_with("STORED") or seen.contains(newer.line_1()) { expect is_kept }
+    if reply.starts_with("REFUSED") { expect not is_kept }
+
+    restart(:power_cut)
+    expect since(0) == held
   })
 }
 

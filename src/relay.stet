@@ -1,20 +1,48 @@
 // The catalog that all connections share. No method waits, so each runs without interruption.
+// What a method returns may not be on disk yet, so pass any reply through `once_saved`.
+import logging
+import server/wal
 import ./catalog { Catalog, Change, Page, PageSize, Point, Stale }
 import ./element_set { ElementSet, Field, Satellite }
+import ./records
 
-pub shared port Relay = State { push, pull, changes_after }
+pub shared port Relay = State { push, pull, changes_after, dump }
 
-pub type State { catalog: Catalog = Catalog.new() }
+pub type State { catalog: Catalog }
 
-pub fn State.new() -> State { State {} }
+pub fn State.new(take catalog: Catalog) -> State { State { catalog } }
 
-pub type Refusal = invalid(Field) | stale(Stale)
+pub type Refusal = invalid(Field) | stale(Stale) | not_saved
 
 // Returns none if the set was stored.
 pub fn State.push(edit self, take set: ElementSet) -> Refusal? {
+  // A set is stored only once the log has taken it, and the log takes no set that's refused.
+  claim before Catalog.store(_, change) {
+    last wal.write(record) returned _ and record == records.encode(change)
+  }
+
+  claim (result is none) == (wal.write returned _)
+  claim if result is none {
+    @catalog.freshest(old set.satellite) == old set
+  } else {
+    identical(self, old self)
+  }
+
+  // A set is refused only for the reason given.
+  claim match (old @catalog).staleness(old set) {
+    some(stale) => result == :stale(stale)
+    none => result is none or (result == :not_saved and wal.write failed _)
+  }
+
   if @catalog.staleness(set) is some(stale) { return :stale(stale) }
   point = @catalog.latest.checked_add(1) else panic("2^63 sets have been stored")
-  @catalog.store(Change { point, set })
+  change = Change { point, set }
+  _ = wal.write(records.encode(change)) catch reason {
+    logging.error("can't save a set", [("reason", "{reason}")])
+    return :not_saved
+  }
+
+  @catalog.store(change)
   none
 }
 
@@ -31,4 +59,19 @@ pub fn State.pull(self, satellites: [Satellite]) -> List<ElementSet?> {
 pub fn State.changes_after(self, since: Point, max_changes: PageSize) -> Page? {
   if since > @catalog.latest { return none }
   @catalog.changes_after(since, max_changes)
+}
+
+pub fn State.dump(self, checkpoint: wal.Checkpoint) {
+  records.dump(@catalog, saved => checkpoint.put(saved))
+}
+
+// Holds a reply back until all that it could have seen is on disk, and returns none if the disk
+// fails. Pulls and refusals wait too. Otherwise a power failure could take back a set that a
+// station already has, and give its point to another set, which that station would then miss.
+pub fn once_saved(take reply: Text) -> Text? {
+  claim if result is not none {
+    any wal.last_seq() returned n { wal.wait_synced(n) returned true }
+  }
+
+  if wal.wait_synced(wal.last_seq()) { reply } else { none }
 }

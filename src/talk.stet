@@ -25,7 +25,8 @@ pub fn handle_connection(edit connection: listener.Connection) {
 
     // After a bad request there's no telling where the next one begins, so the connection ends.
     request = protocol.parse_request(line) else return connection.send("ERROR bad-request\n")
-    reply = carry_out(edit connection, request)
+    unsaved = carry_out(edit connection, request)
+    reply = relay.once_saved(unsaved) else return connection.send("ERROR unavailable\n")
     connection.send(reply)
   }
 }

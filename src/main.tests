@@ -91,6 +91,24 @@ test "a set with a wrong check digit is refused, and the connection goes on" {
   })
 }
 
+test "each refused set is logged, with its satellite and the field that failed" {
+  with_relay(() => {
+    before = checkpoint()
+    _ = push([sample(5, 2, 2), sample(5, 2, 3), sample(5, 3, 2), sample(5, 1, 1), sample(6, 32, 1)])
+    _ = send("tracker", "PUSH 2\n1 7 0\n2 7 0\n1 x=y 0\n\n")
+    refusals = [
+      `satellite="5" field="epoch" problem="not-advanced"`,
+      `satellite="5" field="element-number" problem="not-advanced"`,
+      `satellite="5" field="epoch,element-number" problem="not-advanced"`,
+      `satellite="6" field="epoch" problem="invalid"`,
+      `satellite="7" field="check-digit-1" problem="invalid"`,
+      `satellite="?" field="check-digit-1" problem="invalid"`,
+    ]
+    expect before.log_lines()
+      == refusals.map(fields => "warn: push refused {fields} tracker=\"127.0.0.1\"")
+  })
+}
+
 // ## Pulling
 
 test "a pull gives the freshest set for each satellite, in the order asked" {

@@ -1,4 +1,5 @@
 // Handles one connection: it reads each request, carries it out, and sends the reply.
+import logging
 import net
 import tasks
 import server/listener
@@ -34,8 +35,9 @@ pub fn handle_connection(edit connection: listener.Connection) {
 fn carry_out(edit connection: listener.Connection, request: Request) -> Text {
   match request {
     :push(count) => {
-      offers = read_offers(edit connection, count)
-      offers.map(offer => protocol.push_reply(push(offer))).join("")
+      outcomes = read_offers(edit connection, count).map(push)
+      for outcome in outcomes { log_if_refused(outcome, connection) }
+      outcomes.map(protocol.push_reply).join("")
     }
     :pull(satellites) => protocol.pull_reply(satellites, Relay.pull(satellites))
     :since(point) => protocol.since_reply(Relay.changes_after(point, protocol.max_sets))
@@ -64,6 +66,17 @@ fn push(offer: Offer) -> Outcome {
   }
 
   Outcome { satellite: set.satellite, refusal: Relay.push(set) }
+}
+
+fn log_if_refused(outcome: Outcome, connection: listener.Connection) {
+  (field, problem) = protocol.explain(outcome.refusal else return)
+  tracker: Text = if connection.address() is some(address) { "{address}" } else { "?" }
+  logging.warn("push refused", [
+    ("satellite", "{outcome.satellite_word()}"),
+    ("field", "{field}"),
+    ("problem", "{problem}"),
+    ("tracker", "{tracker}"),
+  ])
 }
 
 // The listener calls this whenever a connection ends, unless handle_connection returned normally.

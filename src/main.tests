@@ -1,8 +1,10 @@
 // These tests run the real main on a simulated network, disk and clock.
+import concurrency_check
 import tasks
 import server/scenarios {
   checkpoint, kill, power_loss, send_sigterm, set_disk_fault, start, wait, write_bytes,
 }
+import ./model { Model, Request }
 import ./samples { push_request, Sample, sample, with_check_digit }
 
 with scenarios
@@ -272,6 +274,90 @@ test "whatever fails, a set that was acknowledged or served is kept, and a refus
 
     restart(:power_cut)
     expect since(0) == held
+  })
+}
+
+test "whatever fails during a checkpoint, the same sets are held afterwards" {
+  with_relay(() => {
+    (other, newer) = (sample(6, 1, 1), sample(5, 2, 2))
+    _ = push([sample(5, 1, 1), other, newer])
+    simulate(() => wait(2h, jumps: 4))
+
+    restart(:power_cut)
+    expect since(0) == "{lines_of([other, newer])}END 3\n"
+  })
+}
+
+// ## Against a model
+
+type Step = ask(Request) | stop(Stop)
+type Steps = List<Step> where it.size <= 16
+
+test "the relay answers as the model does, through any restarts" (steps: Steps) {
+  with_relay(() => {
+    var plain = Model {}
+    for step in steps + [:ask(:since(0))] {
+      match step {
+        :ask(request) => expect call("client", request.text()) == plain.answer(request)
+        :stop(how) => restart(how)
+      }
+    }
+  })
+}
+
+type Exchange = concurrency_check.Call<Request, Text>
+
+// Runs one client for each list of requests, all at once. An exchange has no result if the relay
+// couldn't give one.
+fn run_clients(clients: [List<Request>]) -> List<Exchange> {
+  timing = concurrency_check.Timing { gaps: [0s, 1ms, 150ms] }
+  concurrency_check.merge(tasks.map_index(clients.size, i => {
+    clients[i].map(request => concurrency_check.call_or_unknown(request, timing, sent => {
+      reply = call("client-{i}", sent.text())
+      is_unknown = reply == "" or reply.ends_with(" unavailable\n")
+      if is_unknown { none } else { some(reply) }
+    }))
+  }))
+}
+
+fn has_sequential_explanation(exchanges: [Exchange]) -> Bool {
+  violation = concurrency_check.find_violation(
+    Model {},
+    exchanges,
+    (edit plain, exchange) => exchange.result == plain.answer(exchange.request),
+  )
+  violation is none
+}
+
+type Requests = List<Request> where it.size <= 4
+
+test "concurrent pushes and pulls have a sequential explanation" (
+  first: Requests,
+  second: Requests,
+  third: Requests,
+) {
+  with_relay(() => {
+    // A slow disk leaves time for other requests between storing a set and acknowledging it.
+    set_disk_fault(:slow(200ms))
+    exchanges = run_clients([first, [:push(1, 2, 2)] + second, third + [:pull_both]])
+    expect exchanges.all(exchange => exchange.result is not none)
+    expect has_sequential_explanation(exchanges)
+  })
+}
+
+test "whatever fails, racing trackers and a station still have a sequential explanation" {
+  with_relay(() => {
+    during = simulate(() => run_clients([
+      [:push(1, 1, 2), :push(2, 1, 1)],
+      [:push(1, 2, 1), :push(1, 3, 3)],
+      [:pull_both, :since(1)],
+    ]))
+
+    wait(1m)
+    restart(:power_cut)
+    after = run_clients([[:since(0)]])
+    expect after[0].result is not none
+    expect has_sequential_explanation(during + after)
   })
 }
 

@@ -42,6 +42,7 @@ pub fn explain(refusal: Refusal) -> (Str, Str) {
     :stale(:epoch) => ("epoch", "not-advanced")
     :stale(:number) => ("element-number", "not-advanced")
     :stale(:both) => ("epoch,element-number", "not-advanced")
+    :no_room => ("satellite", "no-room")
     :not_saved => ("storage", "unavailable")
   }
 }

@@ -1,6 +1,7 @@
 // The catalog that all connections share. No method waits, so each runs without interruption.
 // What a method returns may not be on disk yet, so pass any reply through `once_saved`.
 import logging
+import server/config
 import server/wal
 import ./catalog { Catalog, Change, Page, PageSize, Point, Stale }
 import ./element_set { ElementSet, Field, Satellite }
@@ -8,11 +9,13 @@ import ./records
 
 pub shared port Relay = State { push, pull, changes_after, dump }
 
-pub type State { catalog: Catalog }
+pub type State { catalog: Catalog, max_satellites: Size }
 
-pub fn State.new(take catalog: Catalog) -> State { State { catalog } }
+pub fn State.new(take catalog: Catalog, max_satellites: Size = 1_000_000) -> State {
+  State { catalog, max_satellites }
+}
 
-pub type Refusal = invalid(Field) | stale(Stale) | not_saved
+pub type Refusal = invalid(Field) | stale(Stale) | no_room | not_saved
 
 // Returns none if the set was stored.
 pub fn State.push(edit self, take set: ElementSet) -> Refusal? {
@@ -31,10 +34,15 @@ pub fn State.push(edit self, take set: ElementSet) -> Refusal? {
   // A set is refused only for the reason given.
   claim match (old @catalog).staleness(old set) {
     some(stale) => result == :stale(stale)
-    none => result is none or (result == :not_saved and wal.write failed _)
+    none => result is none or result == :no_room or (result == :not_saved and wal.write failed _)
   }
 
+  // However full the relay is, the satellites that it has stay up to date.
+  claim if (old @catalog).held.has(old set.satellite) { result != :no_room }
+
   if @catalog.staleness(set) is some(stale) { return :stale(stale) }
+  if not @has_room_for(set.satellite) { return :no_room }
+
   point = @catalog.latest.checked_add(1) else panic("2^63 sets have been stored")
   change = Change { point, set }
   _ = wal.write(records.encode(change)) catch reason {
@@ -44,6 +52,11 @@ pub fn State.push(edit self, take set: ElementSet) -> Refusal? {
 
   @catalog.store(change)
   none
+}
+
+fn State.has_room_for(self, satellite: Satellite) -> Bool {
+  @catalog.held.has(satellite)
+    or (@catalog.held.size < @max_satellites and config.has_memory_for_growth())
 }
 
 // The freshest set for each of these satellites, all as of one instant.

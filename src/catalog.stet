@@ -8,8 +8,9 @@ pub type Stale = epoch | number | both
 // A place in the catalog's history, which is the number of sets that had been stored by then.
 pub type Point = Int where it >= 0
 
-// A set, and the point that storing it brought the catalog to.
-pub data Change { point: Point, set: ElementSet }
+// A set, and the point that storing it brought the catalog to. The set is shared, so that a
+// checkpoint can hold every change without copying the lines.
+pub data Change { point: Point, set: Frozen<ElementSet> }
 
 pub type Catalog {
   pub readonly held: Map<Satellite, Change> = Map(),
@@ -18,7 +19,7 @@ pub type Catalog {
 }
   // A station is never given another satellite's orbit.
   claim every satellite, change in @held { change.set.satellite == satellite }
-  claim every _, change in @held { change.point <= @latest }
+  claim every _, change in @held { 0 < change.point <= @latest }
   // The index lists exactly the sets that are held.
   claim @by_point.is_valid()
   claim every satellite, change in @held { @by_point.get(change.point) == satellite }
@@ -89,6 +90,7 @@ pub fn Catalog.changes_after(self, since: Point, max_changes: PageSize) -> Page 
   }
 
   claim if result.has_more { since < result.until < @latest } else { result.until == @latest }
+  claim if result.has_more { result.changes.size == max_changes }
   claim every change in result.changes {
     change.point > since and @held.get(change.set.satellite) == change
   }
@@ -102,4 +104,13 @@ pub fn Catalog.changes_after(self, since: Point, max_changes: PageSize) -> Page 
   }
 
   Page { changes, until: @latest, has_more: false }
+}
+
+// Every set that's held, oldest first. No set is ever removed, so the last has the latest point.
+pub fn Catalog.snapshot(self) -> List<Change> {
+  claim every _, change in @held { result.has(change) }
+  claim every change in result { @held.get(change.set.satellite) == change }
+
+  page = @changes_after(0, Int.max_value())
+  take page.changes
 }

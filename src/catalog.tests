@@ -17,14 +17,15 @@ test "a station that asks for changes between pushes ends up with the catalog's 
       :push(satellite, day, number) => {
         set = sample(satellite, day, number).parsed()
         if catalog.staleness(set) is none {
-          catalog.store(Change { point: catalog.latest + 1, set })
+          catalog.store(Change { point: catalog.latest + 1, set: Frozen.of(set) })
         }
       }
       :ask(max_changes) => {
         page = catalog.changes_after(point, max_changes)
         expect page.changes.size <= max_changes
         for change in page.changes {
-          expect station.put(change.set.satellite, change.set) != change.set  // None comes twice.
+          set = change.set.value
+          expect station.put(set.satellite, set) != set  // No set comes twice.
         }
 
         point = page.until

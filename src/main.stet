@@ -31,20 +31,10 @@ fn main() {
   var log = wal.open(data.path(), "sets", saved => records.replay(edit catalog, saved))
   with wal.Wal = edit log {
     with Relay = relay.State.new(catalog) {
-      has_listened = tasks.cancel_when(() => serve(address), run_log)
+      has_listened = tasks.cancel_when(() => serve(address), relay.run_log)
       if not has_listened { tasks.quit(1) }
     }
   }
-}
-
-fn run_log() {
-  wal.run_writer(
-    checkpoint => {
-      Relay.dump(checkpoint)
-      true
-    },
-    saved => records.decode(saved) is not none,
-  )
 }
 
 fn serve(address: net.Address) -> Bool {

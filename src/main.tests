@@ -288,6 +288,26 @@ test "whatever fails during a checkpoint, the same sets are held afterwards" {
   })
 }
 
+test "sets that are pushed while a checkpoint is being written are kept" {
+  with_relay(() => {
+    // The log makes a checkpoint five minutes after this, and each of its steps takes a while.
+    originals = List.filled_by(1_000, i => sample(i + 1, 1, 1))
+    _ = push(originals)
+    _ = push([sample(1, 2, 2)])
+    set_disk_fault(:slow(2s))
+
+    var updates: List<Sample> = [sample(1, 2, 2)]
+    while scenarios.count_files_containing(originals[0].line_1()) > 0 {
+      updates.push(sample(updates.size + 1, 2, 2))
+      expect push(updates.last_items(1)) == "STORED {updates.size}\n"
+    }
+
+    set_disk_fault(:ok)
+    restart(each(Stop.all))
+    expect since(0) == "{lines_of(originals[updates.size..] + updates)}END {1_000 + updates.size}\n"
+  })
+}
+
 // ## Against a model
 
 type Step = ask(Request) | stop(Stop)

@@ -15,7 +15,7 @@ pub fn encode(change: Change) -> List<u8> {
 pub fn decode(saved: [u8]) -> Change? {
   record = try bytes.try_decode<Record>(saved)
   set = element_set.parse(record.line_1, record.line_2) catch _ { return none }
-  Change { point: record.point, set }
+  Change { point: record.point, set: Frozen.of(set) }
 }
 
 // Returns false for a record that the relay can't have written next, which means that the log is
@@ -25,15 +25,4 @@ pub fn replay(edit catalog: Catalog, saved: [u8]) -> Bool {
   if change.point <= catalog.latest or catalog.staleness(change.set) is not none { return false }
   catalog.store(change)
   true
-}
-
-// Gives `put` the records that rebuild this catalog. The last has the latest point, since no set
-// is ever removed.
-pub fn dump(catalog: Catalog, put: fn([u8])) {
-  var point: Point = 0
-  while point < catalog.latest {
-    page = catalog.changes_after(point, 1_000)
-    for change in page.changes { put(encode(change)) }
-    point = page.until
-  }
 }

@@ -8,7 +8,7 @@ fn record(point: Point, set: Sample) -> List<u8> {
 
 fn rebuilt_from_checkpoint(catalog: Catalog) -> Catalog {
   var rebuilt = Catalog.new()
-  dump(catalog, saved => { expect replay(edit rebuilt, saved) })
+  for change in catalog.snapshot() { expect replay(edit rebuilt, encode(change)) }
   rebuilt
 }
 
@@ -22,7 +22,7 @@ test "a checkpoint rebuilds the same sets, at the same points" (sets: List<(Few,
   expect rebuilt.held == catalog.held and rebuilt.latest == catalog.latest
 }
 
-test "a checkpoint of several pages leaves nothing out" {
+test "a checkpoint of many sets leaves nothing out" {
   var catalog = Catalog.new()
   for satellite in 1..=2_001 {
     expect replay(edit catalog, record(satellite, sample(satellite, 1, 1)))

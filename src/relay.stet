@@ -7,7 +7,7 @@ import ./catalog { Catalog, Change, Page, PageSize, Point, Stale }
 import ./element_set { ElementSet, Field, Satellite }
 import ./records
 
-pub shared port Relay = State { push, pull, changes_after, dump }
+pub shared port Relay = State { push, pull, changes_after, snapshot }
 
 pub type State { catalog: Catalog, max_satellites: Size }
 
@@ -44,7 +44,7 @@ pub fn State.push(edit self, take set: ElementSet) -> Refusal? {
   if not @has_room_for(set.satellite) { return :no_room }
 
   point = @catalog.latest.checked_add(1) else panic("2^63 sets have been stored")
-  change = Change { point, set }
+  change = Change { point, set: Frozen.of(set) }
   _ = wal.write(records.encode(change)) catch reason {
     logging.error("can't save a set", [("reason", "{reason}")])
     return :not_saved
@@ -74,8 +74,21 @@ pub fn State.changes_after(self, since: Point, max_changes: PageSize) -> Page? {
   @catalog.changes_after(since, max_changes)
 }
 
-pub fn State.dump(self, checkpoint: wal.Checkpoint) {
-  records.dump(@catalog, saved => checkpoint.put(saved))
+pub fn State.snapshot(self) -> List<Change> { @catalog.snapshot() }
+
+// Syncs the log and makes its checkpoints, until it's canceled.
+pub fn run_log() {
+  wal.run_writer(write_checkpoint, saved => records.decode(saved) is not none)
+}
+
+// The log adds whatever is stored from now on, so nothing may wait before the snapshot is taken.
+fn write_checkpoint(checkpoint: wal.Checkpoint) -> Bool {
+  for changes in Relay.snapshot().chunks(1_000) {
+    for change in changes { checkpoint.put(records.encode(change)) }
+    if not checkpoint.yield_now() { return false }
+  }
+
+  true
 }
 
 // Holds a reply back until all that it could have seen is on disk, and returns none if the disk

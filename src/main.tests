@@ -405,6 +405,15 @@ test "a push that's cut off, or has a line that's too long, stores none of its s
   })
 }
 
+test "requests that are sent together are answered in order, each as soon as it can be" {
+  with_relay(() => {
+    set = sample(5, 1, 1)
+    set_disk_fault(:slow(5s))
+    expect write_bytes("client", "PULL 5\n{push_request([set])}", 1s).bytes() == "NONE 5\nEND\n"
+    expect send("client", "PULL 5\n") == "STORED 5\n{set.lines()}END\n"
+  })
+}
+
 test "a shutdown doesn't wait for an idle client" {
   with_relay(() => {
     expect push([sample(5, 1, 1)]) == "STORED 5\n"

@@ -29,6 +29,9 @@ pub fn handle_connection(edit connection: listener.Connection) {
     unsaved = carry_out(edit connection, request)
     reply = relay.once_saved(unsaved) else return connection.send("ERROR unavailable\n")
     connection.send(reply)
+
+    // Otherwise it would be held back while the next request waits for the disk.
+    connection.flush()
   }
 }
 

@@ -70,6 +70,9 @@ pub fn State.pull(self, satellites: [Satellite]) -> List<ElementSet?> {
 // Returns none for a point that the catalog hasn't reached. It came from some other catalog, so
 // the sets before it can't be taken as seen.
 pub fn State.changes_after(self, since: Point, max_changes: PageSize) -> Page? {
+  claim (result is none) == (since > @catalog.latest)
+  claim if result is some(page) { page == @catalog.changes_after(since, max_changes) }
+
   if since > @catalog.latest { return none }
   @catalog.changes_after(since, max_changes)
 }

@@ -16,3 +16,17 @@
 4. A pull never returns a set older than one whose push was already acknowledged.
 5. A station that keeps asking what has changed never misses a satellite's freshest set.
 6. After a restart the relay holds exactly the sets it held before.
+
+## Other rules
+- The first set for a satellite is stored whatever its epoch and element number.
+- The sets of one push are judged one at a time, in order, so some may be stored and others refused.
+- A push that's cut off, or has a line that's too long, stores none of its sets.
+- Numbers are compared by value, so satellite `00005` is satellite `5`.
+- Epochs are compared as instants, to the microsecond. Two that differ by less can be a tie.
+- A set with several faults is told of one, and check digits are looked at first.
+- A set whose push was cut short by a crash may be held after the restart, though nobody saw it before.
+- Pulls go on while the disk is full. They get `ERROR unavailable` only while a stored set can't be
+  made safe on disk.
+- Points belong to one data folder. If that's replaced, or restored from a backup, stations have to
+  start again from `SINCE 0`. The relay can only tell them so while their point is ahead of its own.
+- A connection is closed after 10 minutes of silence, or if a request takes over a minute to arrive.

@@ -333,7 +333,8 @@ fn run_clients(clients: [List<Request>]) -> List<Exchange> {
   timing = concurrency_check.Timing { gaps: [0s, 1ms, 150ms] }
   concurrency_check.merge(tasks.map_index(clients.size, i => {
     clients[i].map(request => concurrency_check.call_or_unknown(request, timing, sent => {
-      reply = call("client-{i}", sent.text())
+      // A simulation may cancel this task, and a scene can't go on once its own client is canceled.
+      reply = tasks.uncanceled(forever, () => call("client-{i}", sent.text()))
       is_unknown = reply == "" or reply.ends_with(" unavailable\n")
       if is_unknown { none } else { some(reply) }
     }))

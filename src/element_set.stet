@@ -33,6 +33,44 @@ pub type ElementSet {
   pub readonly line_2: Text,
 }
   claim ends_with_check_digit(@line_1.bytes) and ends_with_check_digit(@line_2.bytes)
+  claim is_well_formed(@line_1.bytes, @line_2.bytes)
+  // The values that a set is filed and judged by are those that a station reads in its lines.
+  claim satellite_in(@line_1.bytes) == @satellite and satellite_in(@line_2.bytes) == @satellite
+  claim epoch_micros_in(@line_1.bytes) == @epoch.micros()
+  claim number_in(@line_1.bytes) == @number
+
+// The format, as README.md gives it. The limit on a line's size is kept where the line is read.
+pub spec fn is_well_formed(line_1: [u8], line_2: [u8]) -> Bool {
+  is_line(line_1, "1")
+    and line_1.word_list().size == 5
+    and is_line(line_2, "2")
+    and line_2.word_list().size >= 4
+    and satellite_in(line_1) is some(satellite)
+    and 1 <= satellite <= 999_999_999
+    and satellite_in(line_2) == satellite
+    and epoch_micros_in(line_1) is not none
+    and number_in(line_1) is not none
+}
+
+spec fn is_line(line: [u8], first_word: [u8]) -> Bool {
+  words = line.word_list()
+  ends_with_check_digit(line)
+    and every byte in line { ' ' <= byte <= '~' }
+    and words.size > 0
+    and words[0] == first_word
+    and words[words.size - 1].size == 1
+}
+
+pub spec fn satellite_in(line: [u8]) -> Int? { (try line.word_list().get(1)).parse_digits(10) }
+
+pub spec fn epoch_micros_in(line_1: [u8]) -> Int? {
+  word = try line_1.word_list().get(2)
+  if not time.is_valid_timestamp(word) { return none }
+  (seconds, nanoseconds, _) = try time.parsed_timestamp(word)
+  seconds * 1_000_000 + nanoseconds / 1_000
+}
+
+pub spec fn number_in(line_1: [u8]) -> Int? { (try line_1.word_list().get(3)).parse_digits(10) }
 
 // The last character is the sum of the digits and minus signs before it, modulo ten.
 pub spec fn ends_with_check_digit(line: [u8]) -> Bool {
@@ -61,6 +99,7 @@ fn has_right_check_digit(line: [u8]) -> Bool {
 }
 
 pub fn parse(line_1: [u8], line_2: [u8]) -> ElementSet fails Invalid {
+  claim succeeds == is_well_formed(line_1, line_2)
   claim if succeeds {
     result.line_1.bytes == line_1 and result.line_2.bytes == line_2
   }

@@ -71,6 +71,18 @@ test "satellites, epochs and numbers are compared by value, however they're spel
   })
 }
 
+test "an epoch may end in +0100 or +01, and is the same instant after a restart" {
+  with_relay(() => {
+    line_1 = "1 5 2027-01-07T09:00:00{each("+0100", "+01")} 1"
+    expect push_bodies(line_1, "2 5 x") == "STORED 5\n"
+    scenarios.close("tracker")
+    restart(:killed)
+    expect pull("5") == "{with_check_digit(line_1)}\n{with_check_digit("2 5 x")}\nEND\n"
+    expect push_bodies("1 5 2027-01-07T08:00:00Z 2", "2 5 x") == "REFUSED 5 epoch not-advanced\n"
+    expect push_bodies("1 5 2027-01-07T08:00:01Z 2", "2 5 x") == "STORED 5\n"
+  })
+}
+
 // NOTES.md asks whether this should change.
 test "a set from the far future is stored, and nothing earlier replaces it" {
   with_relay(() => {

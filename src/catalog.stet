@@ -82,6 +82,12 @@ pub data Page { changes: List<Change>, until: Point, has_more: Bool }
 
 pub type PageSize = Int where it > 0
 
+pub spec fn is_oldest_first(changes: [Change]) -> Bool {
+  every i in 0..changes.size {
+    every j in 0..i { changes[j].point < changes[i].point }
+  }
+}
+
 // Lists the oldest changes first. A set that has been replaced isn't listed.
 pub fn Catalog.changes_after(self, since: Point, max_changes: PageSize) -> Page {
   // A station that goes on from `until` misses nothing.
@@ -95,8 +101,43 @@ pub fn Catalog.changes_after(self, since: Point, max_changes: PageSize) -> Page 
     change.point > since and @held.get(change.set.satellite) == change
   }
 
+  claim result.changes.size <= max_changes
+  claim is_oldest_first(result.changes)
+
+  // No set comes twice, in this page or in the one that begins at `until`.
+  claim every i in 0..result.changes.size {
+    every j in 0..i {
+      result.changes[j].set.satellite != result.changes[i].set.satellite
+    }
+  }
+
+  claim every change in result.changes { change.point <= result.until }
+
   var changes = List<Change>(), until = since
   for entry in @by_point.iter().greater_than(since) {
+    // The entries that are left are those of the held sets after `until`, in order.
+    invariant _rest.is_valid() and not _rest.is_reversed() and sorted.is_ascending(_rest.entries())
+    invariant every left in _rest.entries() {
+      until < left.key and @held.get(left.value)?.point == left.key
+    }
+
+    invariant every _, held in @held {
+      if held.point > until {
+        any left in _rest.entries() { left.key == held.point and left.value == held.set.satellite }
+      }
+    }
+
+    invariant every _, held in @held {
+      if since < held.point <= until { changes.has(held) }
+    }
+
+    invariant every listed in changes {
+      since < listed.point <= until and @held.get(listed.set.satellite) == listed
+    }
+
+    invariant is_oldest_first(changes) and changes.size <= max_changes
+    invariant since <= until and (changes.size == 0 or since < until <= @latest)
+
     if changes.size == max_changes { return Page { changes, until, has_more: true } }
     change = @held.get(entry.value) else panic("the index lists only sets that are held")
     changes.push(change)
@@ -110,6 +151,7 @@ pub fn Catalog.changes_after(self, since: Point, max_changes: PageSize) -> Page 
 pub fn Catalog.snapshot(self) -> List<Change> {
   claim every _, change in @held { result.has(change) }
   claim every change in result { @held.get(change.set.satellite) == change }
+  claim is_oldest_first(result)
 
   page = @changes_after(0, Int.max_value())
   take page.changes

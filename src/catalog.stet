@@ -20,6 +20,8 @@ pub type Catalog {
   // A station is never given another satellite's orbit.
   claim every satellite, change in @held { change.set.satellite == satellite }
   claim every _, change in @held { 0 < change.point <= @latest }
+  // So a checkpoint of the held sets is enough to bring back the latest point.
+  claim @latest == 0 or @by_point.has(@latest)
   // The index lists exactly the sets that are held.
   claim @by_point.is_valid()
   claim every satellite, change in @held { @by_point.get(change.point) == satellite }
@@ -35,6 +37,18 @@ pub type Catalog {
   }
 
 pub fn Catalog.new() -> Catalog { Catalog {} }
+
+// Whether this is the earlier catalog with that change stored in it, and nothing else different.
+pub spec fn Catalog.is_after(self, earlier: Catalog, change: Change) -> Bool {
+  @latest == change.point and every satellite: Satellite {
+    @held.get(satellite)
+      == if satellite == change.set.satellite { some(change) } else { earlier.held.get(satellite) }
+  }
+}
+
+pub spec fn Catalog.may_store(self, change: Change) -> Bool {
+  change.point > @latest and @staleness(change.set) is none
+}
 
 pub fn Catalog.freshest(self, satellite: Satellite) -> read ElementSet? {
   claim if result is some(set) { set.satellite == satellite }
@@ -66,10 +80,7 @@ pub fn Catalog.store(edit self, take change: Change) {
   // So the set comes after every point that a station has been given.
   proved require change.point > @latest
 
-  claim @held.get(old change.set.satellite) == old change and @latest == old change.point
-  claim every other: Satellite {
-    other == old change.set.satellite or @held.get(other) == (old self).held.get(other)
-  }
+  claim @is_after(old self, old change)
 
   (satellite, point) = (change.set.satellite, change.point)
   if @held.put(satellite, change) is some(replaced) { _ = @by_point.remove(replaced.point) }
@@ -152,6 +163,7 @@ pub fn Catalog.snapshot(self) -> List<Change> {
   claim every _, change in @held { result.has(change) }
   claim every change in result { @held.get(change.set.satellite) == change }
   claim is_oldest_first(result)
+  claim (result.last()?.point else 0) == @latest
 
   page = @changes_after(0, Int.max_value())
   take page.changes

@@ -20,6 +20,10 @@ data Options is cli.Cli {
   data: cli.File,       // the folder that keeps the sets
 }
 
+// A push is the only way to add to the log, and a replay the only other way to store a set.
+claim never uses wal.write except [relay.State.push]
+claim never uses Catalog.store except [relay.State.push, records.replay]
+
 // The exit code is 2 for a bad option, 3 if the data is in use, 4 if it's damaged, and 1 for any
 // other failure.
 fn main() {

@@ -25,6 +25,16 @@ pub fn State.push(edit self, take set: ElementSet) -> Refusal? {
   }
 
   claim (result is none) == (wal.write returned _)
+  claim wal.write.calls.size <= 1
+
+  // The catalog changes by just what the record says, so replaying it makes the same change.
+  claim every wal.write(record) returned _ {
+    @catalog.held.get(old set.satellite) is some(change)
+      and records.is_record_of(record, change)
+      and (old @catalog).may_store(change)
+      and @catalog.is_after(old @catalog, change)
+  }
+
   claim if result is none {
     @catalog.freshest(old set.satellite) == old set
   } else {
@@ -55,6 +65,11 @@ pub fn State.push(edit self, take set: ElementSet) -> Refusal? {
 }
 
 fn State.has_room_for(self, satellite: Satellite) -> Bool {
+  claim if @catalog.held.has(satellite) { result }
+  claim if not @catalog.held.has(satellite) {
+    result == (@catalog.held.size < @max_satellites and config.has_memory_for_growth returned true)
+  }
+
   @catalog.held.has(satellite)
     or (@catalog.held.size < @max_satellites and config.has_memory_for_growth())
 }
@@ -77,7 +92,13 @@ pub fn State.changes_after(self, since: Point, max_changes: PageSize) -> Page? {
   @catalog.changes_after(since, max_changes)
 }
 
-pub fn State.snapshot(self) -> List<Change> { @catalog.snapshot() }
+pub fn State.snapshot(self) -> List<Change> {
+  claim every _, change in @catalog.held { result.has(change) }
+  claim every change in result { @catalog.held.get(change.set.satellite) == change }
+  claim catalog.is_oldest_first(result)
+
+  @catalog.snapshot()
+}
 
 // Syncs the log and makes its checkpoints, until it's canceled.
 pub fn run_log() {
@@ -86,9 +107,26 @@ pub fn run_log() {
 
 // The log adds whatever is stored from now on, so nothing may wait before the snapshot is taken.
 fn write_checkpoint(checkpoint: wal.Checkpoint) -> Bool {
-  for changes in Relay.snapshot().chunks(1_000) {
-    for change in changes { checkpoint.put(records.encode(change)) }
-    if not checkpoint.yield_now() { return false }
+  // A checkpoint that's kept has a record of each set in one snapshot, in the same order.
+  claim Relay.snapshot.calls.size <= 1
+  claim before wal.Checkpoint.put(_, record) {
+    last Relay.snapshot returned changes
+      and changes.get(wal.Checkpoint.put.calls.size) is some(change)
+      and records.is_record_of(record, change)
+  }
+
+  claim if result {
+    last Relay.snapshot returned changes and wal.Checkpoint.put.calls.size == changes.size
+  }
+
+  claim before Relay.snapshot() { wal.Checkpoint.yield_now never called }
+  claim never uses tasks except [wal.Checkpoint.yield_now]
+
+  for at, change in Relay.snapshot() {
+    invariant wal.Checkpoint.put.calls.size == at
+
+    checkpoint.put(records.encode(change))
+    if at % 1_000 == 0 and not checkpoint.yield_now() { return false }
   }
 
   true

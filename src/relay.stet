@@ -9,10 +9,29 @@ import ./records
 
 pub shared port Relay = State { push, pull, changes_after, snapshot }
 
-pub type State { catalog: Catalog, max_satellites: Size }
+pub type State {
+  catalog: Catalog,
+  max_satellites: Size,
+  // Every set that the relay started with, or that `push` has accepted since.
+  accepted: ProofOnly<List<ElementSet>>,
+}
+  claim every set in @accepted { is_as_fresh(@catalog.freshest(set.satellite), set) }
+  claim every method { (old @accepted).is_prefix_of(@accepted) }
+
+// Whether this is the set itself, or a later one for its satellite.
+spec fn is_as_fresh(found: ElementSet?, set: ElementSet) -> Bool {
+  found is some(it)
+    and it.satellite == set.satellite
+    and (it == set or (it.epoch > set.epoch and it.number > set.number))
+}
 
 pub fn State.new(take catalog: Catalog, max_satellites: Size = 1_000_000) -> State {
-  State { catalog, max_satellites }
+  claim identical(result.catalog, old catalog)
+  claim every _, change in (old catalog).held { result.accepted.has(change.set.value) }
+
+  accepted: ProofOnly<List<ElementSet>> =
+    proof_only(catalog.held.values().map(change => change.set.value))
+  State { catalog, max_satellites, accepted }
 }
 
 pub type Refusal = invalid(Field) | stale(Stale) | no_room | not_saved
@@ -36,7 +55,7 @@ pub fn State.push(edit self, take set: ElementSet) -> Refusal? {
   }
 
   claim if result is none {
-    @catalog.freshest(old set.satellite) == old set
+    @catalog.freshest(old set.satellite) == old set and @accepted == old @accepted + [old set]
   } else {
     identical(self, old self)
   }
@@ -60,6 +79,7 @@ pub fn State.push(edit self, take set: ElementSet) -> Refusal? {
     return :not_saved
   }
 
+  @accepted = proof_only(@accepted + [change.set.value])
   @catalog.store(change)
   none
 }
@@ -78,6 +98,13 @@ fn State.has_room_for(self, satellite: Satellite) -> Bool {
 pub fn State.pull(self, satellites: [Satellite]) -> List<ElementSet?> {
   claim result.size == satellites.size
   claim every i in 0..satellites.size { result[i] == @catalog.freshest(satellites[i]) }
+
+  // A station is never given an older set than one that was accepted, or told that there's none.
+  claim every i in 0..satellites.size {
+    every set in @accepted {
+      if set.satellite == satellites[i] { is_as_fresh(result[i], set) }
+    }
+  }
 
   satellites.map(satellite => copy @catalog.freshest(satellite))
 }

@@ -24,6 +24,24 @@ data Options is cli.Cli {
 claim never uses wal.write except [relay.State.push]
 claim never uses Catalog.store except [relay.State.push, records.replay]
 
+// Each reply is the answer to the latest request, and is sent only once the disk has all that the
+// answer could show. The only others are these two errors, and `send_goodbye`'s.
+claim before listener.Connection.send(_, sent) inside talk.handle_connection {
+  sent == "ERROR bad-request\n"
+    or sent == "ERROR unavailable\n"
+    or (last talk.carry_out returned answer and sent == answer and relay.is_all_saved())
+}
+
+claim never uses network.io except [
+  config.reserve_port,
+  listener.serve,
+  listener.Connection.address,
+  listener.Connection.read_line,
+  listener.Connection.send,
+  listener.Connection.flush,
+  talk.send_goodbye,
+]
+
 // The exit code is 2 for a bad option, 3 if the data is in use, 4 if it's damaged, and 1 for any
 // other failure.
 fn main() {

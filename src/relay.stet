@@ -159,12 +159,25 @@ fn write_checkpoint(checkpoint: wal.Checkpoint) -> Bool {
   true
 }
 
+// Whether the log has been synced up to its end since the catalog was last read or changed.
+pub spec fn is_all_saved() -> Bool {
+  after State.push returned _ { has_synced() }
+    and after State.pull returned _ { has_synced() }
+    and after State.changes_after returned _ { has_synced() }
+}
+
+spec fn has_synced() -> Bool {
+  any wal.last_seq() returned n { wal.wait_synced(n) returned true }
+}
+
 // Holds a reply back until all that it could have seen is on disk, and returns none if the disk
 // fails. Pulls and refusals wait too. Otherwise a power failure could take back a set that a
 // station already has, and give its point to another set, which that station would then miss.
 pub fn once_saved(take reply: Text) -> Text? {
-  claim if result is not none {
-    any wal.last_seq() returned n { wal.wait_synced(n) returned true }
+  claim if result is some(saved) {
+    saved == old reply and has_synced()
+  } else {
+    wal.wait_synced returned false
   }
 
   if wal.wait_synced(wal.last_seq()) { reply } else { none }

@@ -84,6 +84,9 @@ fn log_if_refused(outcome: Outcome, connection: listener.Connection) {
 
 // The listener calls this whenever a connection ends, unless handle_connection returned normally.
 pub fn send_goodbye(socket: net.Conn, reason: listener.EndReason) {
+  claim before Net.write(_, sent) { sent == "ERROR busy\n" or sent == "ERROR line-too-long\n" }
+  claim never uses network except [Net.write]
+
   match reason {
     :full => _ = Net.write(socket, "ERROR busy\n")
     :too_long => _ = Net.write(socket, "ERROR line-too-long\n")

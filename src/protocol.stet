@@ -12,6 +12,20 @@ pub type SetCount = Int where 1 <= it <= max_sets
 pub type Request = push(SetCount) | pull(List<Satellite>) | since(Point)
 
 pub fn parse_request(line: Str) -> Request? {
+  // A request is carried out for the numbers that the client wrote.
+  claim if result is some(request) {
+    written = line.bytes.word_list()
+    (name, numbers) = match request {
+      :push(count) => ("PUSH", [count])
+      :pull(satellites) => ("PULL", satellites)
+      :since(point) => ("SINCE", [point])
+    }
+
+    written.size == 1 + numbers.size
+      and written[0] == name
+      and every i, number in numbers { written[1 + i].parse_digits(10) == number }
+  }
+
   words = line.words().list()
   match words {
     ["PUSH", count] => :push(try SetCount.of(try count.parse_digits(10)))
@@ -48,13 +62,44 @@ pub fn explain(refusal: Refusal) -> (Str, Str) {
 }
 
 pub fn push_reply(outcome: Outcome) -> Text {
+  claim result.starts_with("STORED ") == (outcome.refusal is none)
+  claim if outcome.satellite is some(satellite) {
+    match outcome.refusal {
+      none => result == "STORED {satellite}\n"
+      some(:stale(:epoch)) => result == "REFUSED {satellite} epoch not-advanced\n"
+      some(:stale(:number)) => result == "REFUSED {satellite} element-number not-advanced\n"
+      some(:stale(:both)) => result == "REFUSED {satellite} epoch,element-number not-advanced\n"
+      some(:invalid(_) | :no_room | :not_saved) => result.starts_with("REFUSED {satellite} ")
+    }
+  }
+
   refusal = outcome.refusal else return "STORED {outcome.satellite_word()}\n"
   (field, problem) = explain(refusal)
   "REFUSED {outcome.satellite_word()} {field} {problem}\n"
 }
 
+// What a station is sent for a set, which is the two lines that its tracker pushed.
+spec fn as_sent(set: ElementSet) -> [u8] { set.line_1.bytes + "\n" + set.line_2.bytes + "\n" }
+
+spec fn pull_entry(satellite: Satellite, found: ElementSet?) -> [u8] {
+  if found is some(set) { as_sent(set) } else { "NONE {satellite}\n" }
+}
+
+pub spec fn is_pull_reply(reply: [u8], satellites: [Satellite], sets: [ElementSet?]) -> Bool {
+  sets.size == satellites.size
+    and reply
+      == range_list(0, sets.size).flat_map(i => pull_entry(satellites[i], sets[i])) + "END\n"
+}
+
+pub spec fn is_since_reply(reply: [u8], found: Page?) -> Bool {
+  page = found else return reply == "UNKNOWN-POINT\n"
+  ending = if page.has_more { "MORE {page.until}\n" } else { "END {page.until}\n" }
+  reply == page.changes.flat_map(change => as_sent(change.set)) + ending
+}
+
 pub fn pull_reply(satellites: [Satellite], sets: [ElementSet?]) -> Text {
   require sets.size == satellites.size
+  claim is_pull_reply(result, satellites, sets)
 
   var reply = ""
   for i, found in sets {
@@ -65,6 +110,8 @@ pub fn pull_reply(satellites: [Satellite], sets: [ElementSet?]) -> Text {
 }
 
 pub fn since_reply(found: Page?) -> Text {
+  claim is_since_reply(result, found)
+
   page = found else return "UNKNOWN-POINT\n"
   var reply = ""
   for change in page.changes { reply.add(lines_of(change.set)) }

@@ -36,9 +36,35 @@ pub fn handle_connection(edit connection: listener.Connection) {
 }
 
 fn carry_out(edit connection: listener.Connection, request: Request) -> Text {
+  // A reply shows what the catalog answered during this request, and to the same question.
+  claim if succeeds and request is :pull(satellites) {
+    any Relay.pull(asked) returned sets {
+      asked == satellites and protocol.is_pull_reply(result, satellites, sets)
+    }
+  }
+
+  claim if succeeds and request is :since(point) {
+    any Relay.changes_after(asked, max_changes) returned page {
+      asked == point and max_changes == 1_000 and protocol.is_since_reply(result, page)
+    }
+  }
+
+  claim if succeeds and request is :push(count) {
+    any read_offers returned offers {
+      any push_all(pushed) returned outcomes {
+        offers.size == count
+          and pushed == offers
+          and result == outcomes.map(protocol.push_reply).join("")
+      }
+    }
+  }
+
+  // A push that's cut off stores none of its sets.
+  claim if fails { Relay.push never called }
+
   match request {
     :push(count) => {
-      outcomes = read_offers(edit connection, count).map(push)
+      outcomes = push_all(read_offers(edit connection, count))
       for outcome in outcomes { log_if_refused(outcome, connection) }
       outcomes.map(protocol.push_reply).join("")
     }
@@ -62,7 +88,27 @@ fn read_offers(edit connection: listener.Connection, count: SetCount) -> List<Of
   offers
 }
 
+fn push_all(offers: [Offer]) -> List<Outcome> {
+  claim before push(offer) { offers.get(push.calls.size) == offer }
+  claim result.size == offers.size
+  claim push.calls.size == offers.size
+    and every i in 0..offers.size { push.calls[i].result == result[i] }
+
+  offers.map(push)
+}
+
 fn push(offer: Offer) -> Outcome {
+  // The catalog is offered each well-formed set, as it came, and has the last word on it.
+  claim if element_set.is_well_formed(offer.line_1, offer.line_2) {
+    any Relay.push(set) returned refusal {
+      set.line_1.bytes == offer.line_1
+        and set.line_2.bytes == offer.line_2
+        and result == Outcome { satellite: set.satellite, refusal }
+    }
+  } else {
+    Relay.push never called and result.refusal is some(:invalid(_))
+  }
+
   set = element_set.parse(offer.line_1, offer.line_2) catch invalid {
     satellite = element_set.satellite_named_in(offer.line_1)
     return Outcome { satellite, refusal: :invalid(invalid.field) }

@@ -4,7 +4,7 @@ import tasks
 import server/scenarios {
   checkpoint, kill, power_loss, send_sigterm, set_disk_fault, start, wait, write_bytes,
 }
-import ./model { Model, Request }
+import ./model { Model, offer, Orbit, Request }
 import ./samples { push_request, Sample, sample, with_check_digit }
 
 with scenarios
@@ -325,15 +325,42 @@ test "sets that are pushed while a checkpoint is being written are kept" {
 type Step = ask(Request) | stop(Stop)
 type Steps = List<Step> where it.size <= 16
 
+// Gives the relay one set more than a page holds, and returns a model that has the same. Of the
+// satellites that generated requests name, 1 is then new and 2 is the oldest change.
+fn fill_past_a_page() -> Model {
+  history =
+    List.filled_by(1_001, i => Orbit { satellite: i + 2, epoch: :before_1970, number: :zero })
+  for sets in history.chunks(1_000) {
+    reply = call("tracker", "PUSH {sets.size}\n{sets.map(set => set.lines()).join("")}")
+    expect reply.count("STORED") == sets.size
+  }
+
+  Model { history }
+}
+
+fn expect_same_answers(edit plain: Model, steps: [Step]) {
+  for step in steps {
+    match step {
+      :ask(request) => expect call("client", request.text()) == plain.answer(request)
+      :stop(how) => restart(how)
+    }
+  }
+}
+
 test "the relay answers as the model does, through any restarts" (steps: Steps) {
   with_relay(() => {
     var plain = Model {}
-    for step in steps + [:ask(:since(0))] {
-      match step {
-        :ask(request) => expect call("client", request.text()) == plain.answer(request)
-        :stop(how) => restart(how)
-      }
-    }
+    expect_same_answers(edit plain, steps + [:ask(:since(0))])
+  })
+}
+
+test "with more than a page of sets, it still answers as the model does" (steps: Steps, how: Stop) {
+  with_relay(() => {
+    var plain = fill_past_a_page()
+    expect_same_answers(
+      edit plain,
+      steps + [:ask(:since(0)), :stop(how), :ask(:since_1000_plus(0))],
+    )
   })
 }
 
@@ -347,16 +374,37 @@ fn run_clients(clients: [List<Request>]) -> List<Exchange> {
     clients[i].map(request => concurrency_check.call_or_unknown(request, timing, sent => {
       // A simulation may cancel this task, and a scene can't go on once its own client is canceled.
       reply = tasks.uncanceled(forever, () => call("client-{i}", sent.text()))
-      is_unknown = reply == "" or reply.ends_with(" unavailable\n")
-      if is_unknown { none } else { some(reply) }
+      if reply == "" or reply == "ERROR unavailable\n" { none } else { some(reply) }
     }))
   }))
 }
 
-fn has_sequential_explanation(exchanges: [Exchange]) -> Bool {
+// Each set of a push is judged by itself, so a crash may keep some and lose the others.
+fn one_set_at_a_time(exchange: Exchange) -> List<Exchange> {
+  :push(offers) = exchange.request else return [exchange]
+  var parts = exchange.split(offers.map(each => Request.push([each])))
+  if exchange.result is some(reply) {
+    lines = reply.lines()
+    expect lines.size == offers.size
+    for i, line in lines { parts[i].result = "{line}\n" }
+  }
+
+  parts
+}
+
+fn is_refused_by_disk(exchange: Exchange) -> Bool {
+  exchange.result is some(reply) and reply.contains(" storage unavailable\n")
+}
+
+fn is_answered(exchange: Exchange) -> Bool {
+  exchange.result is not none and not is_refused_by_disk(exchange)
+}
+
+// The model isn't given a set that the disk refused, so that set mustn't be seen afterwards.
+fn has_sequential_explanation(first: Model, exchanges: [Exchange]) -> Bool {
   violation = concurrency_check.find_violation(
-    Model {},
-    exchanges,
+    first,
+    exchanges.flat_map(one_set_at_a_time).filter(part => not is_refused_by_disk(part)),
     (edit plain, exchange) => exchange.result == plain.answer(exchange.request),
   )
   violation is none
@@ -372,26 +420,52 @@ test "concurrent pushes and pulls have a sequential explanation" (
   with_relay(() => {
     // A slow disk leaves time for other requests between storing a set and acknowledging it.
     set_disk_fault(:slow(200ms))
-    exchanges = run_clients([first, [:push(1, 2, 2)] + second, third + [:pull_both]])
-    expect exchanges.all(exchange => exchange.result is not none)
-    expect has_sequential_explanation(exchanges)
+    exchanges = run_clients([first, [:push_one(1, :noon, :ten)] + second, third + [:pull_both]])
+    expect exchanges.all(is_answered)
+    expect has_sequential_explanation(Model {}, exchanges)
   })
 }
 
-test "whatever fails, racing trackers and a station still have a sequential explanation" {
+test "pages that race with pushes have a sequential explanation" (
+  first: Requests,
+  second: Requests,
+) {
   with_relay(() => {
-    during = simulate(() => run_clients([
-      [:push(1, 1, 2), :push(2, 1, 1)],
-      [:push(1, 2, 1), :push(1, 3, 3)],
-      [:pull_both, :since(1)],
-    ]))
-
-    wait(1m)
-    restart(:power_cut)
-    after = run_clients([[:since(0)]])
-    expect after[0].result is not none
-    expect has_sequential_explanation(during + after)
+    filled = fill_past_a_page()
+    set_disk_fault(:slow(200ms))
+    exchanges =
+      run_clients([first, [:push_one(2, :noon, :ten)] + second, [:since(0), :since_1000_plus(0)]])
+    expect exchanges.all(is_answered)
+    expect exchanges.any(exchange => exchange.result is some(reply) and reply.contains("MORE"))
+    expect has_sequential_explanation(filled, exchanges)
   })
+}
+
+// Runs the clients under every kind of fault, and then asks for all the sets after a power failure.
+fn expect_explained_whatever_fails(first: Model, clients: [List<Request>]) {
+  during = simulate(() => run_clients(clients))
+
+  wait(1m)
+  restart(:power_cut)
+  after = run_clients([[:since(0), :since_1000_plus(0)]])
+  expect after.all(is_answered)
+  expect has_sequential_explanation(first, during + after)
+}
+
+test "whatever fails, racing trackers and a station still have a sequential explanation" {
+  with_relay(() => expect_explained_whatever_fails(Model {}, [
+    [:push_one(1, :morning, :ten), :push_one(2, :morning, :nine)],
+    [:push_one(1, :noon, :nine), :push_one(1, :afternoon, :huge)],
+    [:pull_both, :since(1)],
+  ]))
+}
+
+test "whatever fails, so do pushes of several sets, wrong check digits and pages" {
+  with_relay(() => expect_explained_whatever_fails(fill_past_a_page(), [
+    [:push([offer(2, :noon, :nine), offer(2, :last, :highest, :first), offer(1, :noon, :ten)])],
+    [:push([offer(1, :last, :highest, :second), offer(2, :just_after, :ten)])],
+    [:since(0), :since_1000_plus(0)],
+  ]))
 }
 
 // ## Connections

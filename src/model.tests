@@ -1,42 +1,113 @@
 // A slow, obvious relay, written from SPEC.md and README.md. It calls none of the real one's code.
-import ./samples { push_request, Sample, sample }
+import ./samples { with_check_digit }
 
 // With so few values, generated requests often name the same satellite, or tie.
 pub type Satellite = Int where 1 <= it <= 2
-pub type Few = Int where 1 <= it <= 4
-pub type Point = Int where 0 <= it <= 4
 
-pub type Request = push(satellite: Satellite, day: Few, number: Few) | pull_both | since(Point)
+// A later epoch has a higher rank. Their spellings would sort in another order.
+pub table Epoch | spelling: Str                 | rank: Int {
+  before_1970   | "1969-12-31T23:59:59.999999Z" | 0
+  morning       | "2027-01-08T00:30:00+13:00"   | 1
+  noon          | "2027-01-07T12:00:00Z"        | 2
+  noon_in_paris | "2027-01-07T13:00:00+0100"    | 2
+  just_after    | "2027-01-07T12:00:00.000001Z" | 3
+  afternoon     | "2027-01-06T23:30:00-13"      | 4
+  last          | "9999-12-31T23:59:59Z"        | 5
+}
+
+pub table Number | spelling: Str         | rank: Int {
+  zero           | "0"                   | 0
+  nine           | "9"                   | 1
+  ten            | "10"                  | 2
+  padded_ten     | "010"                 | 2
+  huge           | "9223372036854775806" | 3
+  highest        | "9223372036854775807" | 4
+}
+
+pub data Orbit { satellite: Int, epoch: Epoch, number: Number }
+
+fn Orbit.line_1(self) -> Text {
+  with_check_digit("1 {@satellite} {@epoch.spelling} {@number.spelling}")
+}
+
+fn Orbit.line_2(self) -> Text {
+  with_check_digit("2 {@satellite} -0.{@epoch.rank} {@number.name}")
+}
+
+pub fn Orbit.lines(self) -> Text { "{@line_1()}\n{@line_2()}\n" }
+
+pub type Line = first | second
+
+// One set of a push, which may have a wrong check digit on one of its lines.
+pub data Offer { satellite: Satellite, epoch: Epoch, number: Number, damaged: Line? }
+
+pub fn offer(satellite: Satellite, epoch: Epoch, number: Number, damaged: Line? = none) -> Offer {
+  Offer { satellite, epoch, number, damaged }
+}
+
+fn Offer.orbit(self) -> Orbit {
+  Orbit { satellite: @satellite, epoch: @epoch, number: @number }
+}
+
+fn Offer.lines(self) -> Text {
+  orbit = @orbit()
+  match @damaged {
+    none => orbit.lines()
+    some(:first) => "{with_wrong_digit(orbit.line_1())}\n{orbit.line_2()}\n"
+    some(:second) => "{orbit.line_1()}\n{with_wrong_digit(orbit.line_2())}\n"
+  }
+}
+
+fn with_wrong_digit(line: Str) -> Text {
+  "{line[..line.size - 1]}{if line.ends_with("0") { "1" } else { "0" }}"
+}
+
+pub type Offers = List<Offer> where 1 <= it.size <= 3
+pub type Few = Int where 0 <= it <= 4
+
+pub type Request =
+  | push_one(Satellite, Epoch, Number)
+  | push(Offers)
+  | pull_both
+  | since(Few)
+  | since_1000_plus(Few)  // These points are where a second page begins.
 
 pub fn Request.text(self) -> Text {
   match self {
-    :push(satellite, day, number) => push_request([sample(satellite, day, number)])
+    :push_one(satellite, epoch, number) => "PUSH 1\n{offer(satellite, epoch, number).lines()}"
+    :push(offers) => "PUSH {offers.size}\n{offers.map(each => each.lines()).join("")}"
     :pull_both => "PULL 1 2\n"
     :since(point) => "SINCE {point}\n"
+    :since_1000_plus(extra) => "SINCE {1_000 + extra}\n"
   }
 }
 
 // Every set that was ever stored, oldest first.
-pub data Model { history: List<Sample> = [] }
+pub data Model { history: List<Orbit> = [] }
 
 pub fn Model.answer(edit self, request: Request) -> Text {
   match request {
-    :push(satellite, day, number) => @push(sample(satellite, day, number))
+    :push_one(satellite, epoch, number) => @push(offer(satellite, epoch, number))
+    :push(offers) => offers.map(each => @push(each)).join("")
     :pull_both => "{@pull(1)}{@pull(2)}END\n"
     :since(point) => @since(point)
+    :since_1000_plus(extra) => @since(1_000 + extra)
   }
 }
 
-fn Model.push(edit self, set: Sample) -> Text {
+fn Model.push(edit self, set: Offer) -> Text {
+  if set.damaged == :first { return "REFUSED {set.satellite} check-digit-1 invalid\n" }
+  if set.damaged == :second { return "REFUSED {set.satellite} check-digit-2 invalid\n" }
+
   earlier = @history.filter(each => each.satellite == set.satellite)
   var failed = List<Text>()
-  if earlier.any(each => each.day >= set.day) { failed.push("epoch") }
-  if earlier.any(each => each.number >= set.number) { failed.push("element-number") }
+  if earlier.any(each => each.epoch.rank >= set.epoch.rank) { failed.push("epoch") }
+  if earlier.any(each => each.number.rank >= set.number.rank) { failed.push("element-number") }
   if not failed.is_empty() {
     return "REFUSED {set.satellite} {failed.join(",")} not-advanced\n"
   }
 
-  @history.push(set)
+  @history.push(set.orbit())
   "STORED {set.satellite}\n"
 }
 
@@ -47,11 +118,10 @@ fn Model.pull(self, satellite: Int) -> Text {
 
 fn Model.since(self, point: Int) -> Text {
   if point > @history.size { return "UNKNOWN-POINT\n" }
-  var reply = ""
-  for i, set in @history {
-    is_replaced = @history[i + 1..].any(later => later.satellite == set.satellite)
-    if i >= point and not is_replaced { reply.add(set.lines()) }
-  }
+  var last_place = Map<Int, Int>()
+  for i, set in @history { last_place[set.satellite] = i }
+  changed = last_place.values().filter(i => i >= point).sorted()
 
-  reply + "END {@history.size}\n"
+  reply = changed.first_items(1_000).map(i => @history[i].lines()).join("")
+  reply + if changed.size > 1_000 { "MORE {changed[999] + 1}\n" } else { "END {@history.size}\n" }
 }

@@ -320,6 +320,116 @@ test "sets that are pushed while a checkpoint is being written are kept" {
   })
 }
 
+// ## Damaged data
+
+const twenty_sets: List<Sample> = List.filled_by(20, i => sample(101 + i, 1, 1))
+
+// Each is synced before the next is sent.
+fn push_one_by_one(sets: [Sample]) {
+  for set in sets { expect push([set]) == "STORED {set.satellite}\n" }
+}
+
+type Damage = changed_byte | cut_off
+
+// Damages the log at the place where this set is saved.
+fn damage(set: Sample, how: Damage) {
+  expect scenarios.count_files_containing(set.line_1()) == 1
+  for path in ["data/sets.0", "data/sets.1"] {
+    var saved = scenarios.read_file_bytes(path) else continue
+    at = saved.find_bytes(set.line_1()) else continue
+    match how {
+      :changed_byte => saved[at + 2] += 1
+      :cut_off => saved.truncate(at)
+    }
+
+    scenarios.write_file(path, saved)
+  }
+}
+
+fn exit_code_of_a_start() -> Int {
+  scenarios.run_command("--listen 127.0.0.1:8090 --data data").exit_code
+}
+
+test "after SIGTERM, a changed byte in any set or a log that's cut short gives exit code 4" {
+  with_relay(() => {
+    push_one_by_one(twenty_sets)
+    send_sigterm()
+    damage(twenty_sets[each(0, 10, 19)], each(Damage.all))
+    expect exit_code_of_a_start() == 4
+  })
+}
+
+// Soon after a sync, the log notes that it was complete. A kill leaves that note in the file.
+test "after a kill at a quiet time, a changed byte in any set gives exit code 4" {
+  with_relay(() => {
+    push_one_by_one(twenty_sets)
+    wait(1s)
+    kill()
+    damage(twenty_sets[each(0, 18, 19)], :changed_byte)
+    expect exit_code_of_a_start() == 4
+  })
+}
+
+test "after a power failure, a changed byte before the last sync gives exit code 4" {
+  with_relay(() => {
+    push_one_by_one(twenty_sets)
+    power_loss()
+    damage(twenty_sets[each(0, 18)], :changed_byte)
+    expect exit_code_of_a_start() == 4
+  })
+}
+
+test "after a crash, any damage to a checkpoint gives exit code 4" {
+  with_relay(() => {
+    push_one_by_one(twenty_sets)
+    wait(2h)
+    kill()
+    damage(twenty_sets[each(0, 19)], each(Damage.all))
+    expect exit_code_of_a_start() == 4
+  })
+}
+
+// The next three tests show where that promise stops, as README.md describes. This damages one of
+// the twenty sets, and expects the relay to start with only those before it.
+fn expect_start_without(first_lost: Size, how: Damage) {
+  damage(twenty_sets[first_lost], how)
+  before = checkpoint()
+  start([])
+  expect since(0) == "{lines_of(twenty_sets[..first_lost])}END {first_lost}\n"
+  expect before.was_logged("sets.torn")
+}
+
+test "after a kill just as a set is acknowledged, damage to that set passes for a torn write" {
+  with_relay(() => {
+    push_one_by_one(twenty_sets[..19])
+
+    // The bad request closes the connection, so the scene doesn't wait for more of the reply.
+    reply = call("tracker", "{push_request(twenty_sets[19..])}BYE\n")
+    expect reply == "STORED 120\nERROR bad-request\n"
+    kill()
+    expect_start_without(19, :changed_byte)
+  })
+}
+
+test "after a crash, a log that's cut short passes for a torn write" {
+  with_relay(() => {
+    push_one_by_one(twenty_sets)
+    kill()
+    expect_start_without(each(9, 19), :cut_off)
+  })
+}
+
+test "after a power failure, damage can lose most of the last push, whose points are used again" {
+  with_relay(() => {
+    _ = push(twenty_sets)
+    power_loss()
+    expect_start_without(3, :changed_byte)
+    expect since(4) == "UNKNOWN-POINT\n"
+    expect push([sample(5, 1, 1)]) == "STORED 5\n"
+    expect since(4) == "END 4\n"
+  })
+}
+
 // ## Against a model
 
 type Step = ask(Request) | stop(Stop)
@@ -498,6 +608,50 @@ test "requests that are sent together are answered in order, each as soon as it 
     set_disk_fault(:slow(5s))
     expect write_bytes("client", "PULL 5\n{push_request([set])}", 1s).bytes() == "NONE 5\nEND\n"
     expect send("client", "PULL 5\n") == "STORED 5\n{set.lines()}END\n"
+  })
+}
+
+// Listens for this long, and returns whether the relay has closed the connection by then.
+fn closes_within(connection: Str, time: Duration) -> Bool {
+  reply = write_bytes(connection, "", time)
+  expect reply.bytes() == ""
+  reply.is_closed()
+}
+
+test "a connection is closed after 10 minutes of silence, counted from its last request" {
+  with_relay(() => {
+    for _ in 0..2 {
+      expect send("station", "PULL 5\n") == "NONE 5\nEND\n"
+      expect not closes_within("station", 9m + 58s)
+    }
+
+    expect closes_within("station", 4s)
+  })
+}
+
+// Sends a push a piece at a time, 15 seconds apart, and holds back its last line.
+fn trickle_for_45_seconds(set: Sample) {
+  expect send("tracker", "PULL 5\n") == "NONE 5\nEND\n"
+  for piece in ["PUSH", " 1\n", "{set.line_1()}\n"] {
+    reply = write_bytes("tracker", piece, 15s)
+    expect reply.bytes() == "" and not reply.is_closed()
+  }
+}
+
+test "a request may take nearly a minute to arrive" {
+  with_relay(() => {
+    trickle_for_45_seconds(sample(5, 1, 1))
+    expect not closes_within("tracker", 13s)
+    expect send("tracker", "{sample(5, 1, 1).line_2()}\n") == "STORED 5\n"
+  })
+}
+
+test "a request that takes over a minute closes the connection, though its bytes keep coming" {
+  with_relay(() => {
+    trickle_for_45_seconds(sample(5, 1, 1))
+    expect not write_bytes("tracker", "2 5", 13s).is_closed()
+    expect closes_within("tracker", 4s)
+    expect pull("5") == "NONE 5\nEND\n"
   })
 }
 

@@ -84,6 +84,9 @@ pub fn State.push(edit self, take set: ElementSet) -> Refusal? {
   none
 }
 
+// A full relay still needs room for the largest request and its reply.
+const spare_memory = 2 << 20
+
 fn State.has_room_for(self, satellite: Satellite) -> Bool {
   claim if @catalog.held.has(satellite) { result }
   claim if not @catalog.held.has(satellite) {
@@ -91,7 +94,7 @@ fn State.has_room_for(self, satellite: Satellite) -> Bool {
   }
 
   @catalog.held.has(satellite)
-    or (@catalog.held.size < @max_satellites and config.has_memory_for_growth())
+    or (@catalog.held.size < @max_satellites and config.has_memory_for_growth(spare_memory))
 }
 
 // The freshest set for each of these satellites, all as of one instant.

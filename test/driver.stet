@@ -1,0 +1,65 @@
+// What the scripts use to start the built relay and talk to it.
+import conns { Conns }
+import exec
+import net
+
+pub const sets_per_push = 1_000
+
+pub fn check(holds: Bool, what: Str) {
+  if not holds { panic("expected that {what}") }
+}
+
+// The first 100,000 satellites have the longest lines allowed.
+fn line(satellite: Int, body: Str) -> Text {
+  sum = body.bytes.sum(byte => Int(byte.to_digit(10) else 0)) + body.count("-")
+  "{body.pad_end(if satellite <= 100_000 { 254 } else { 0 })} {sum % 10}\n"
+}
+
+pub fn set(satellite: Int, version: Int) -> Text {
+  line(satellite, "1 {satellite} 2027-01-0{version}T00:00:00Z {version}")
+    + line(satellite, "2 {satellite} -0.{version}")
+}
+
+pub fn for_a_thousand(first: Int, text: fn(Int) -> Text) -> Text {
+  List.filled_by(sets_per_push, i => text(first + i)).join("")
+}
+
+// Sends each request on a connection of its own, all at once, and returns the replies.
+pub fn exchange(port: net.Port, requests: [Text]) -> List<Text> {
+  var clients = Conns<Int>.new(conns.Limits {
+    max_unsent_bytes: 1 << 20,
+    max_connections: requests.size,
+    idle_timeout: 60s,
+    write_timeout: 60s,
+  })
+
+  for i, request in requests {
+    check(clients.add(i, net.connect("127.0.0.1", port)), "there's room for each client")
+    check(clients.send(i, request) is :queued, "the request is sent")
+    clients.shutdown(i)
+  }
+
+  var replies = List.filled(requests.size, List<u8>())
+  while not clients.is_empty() {
+    clients.wait()
+    while clients.next() is some(event) {
+      if event is :data(i, bytes) { replies[i].extend(bytes) }
+    }
+  }
+
+  replies.map(reply => reply.utf8_lossy())
+}
+
+pub fn ask(port: net.Port, request: Text) -> Text { exchange(port, [request])[0] }
+
+pub fn relay_command(port: net.Port) -> exec.Command {
+  program = Env.get("PROGRAM") else panic("PROGRAM isn't set")
+  exec.any_program(program, ["--listen", "127.0.0.1:{port}", "--data", "data"])
+}
+
+pub fn start_relay(port: net.Port, settings: List<exec.EnvVar> = []) -> exec.Child {
+  how = exec.Start { output: :pipe, error: :inherit, settings }
+  :started(relay) = exec.start(relay_command(port), how) else panic("the relay didn't start")
+  check(Exec.stream(relay, :output)?.next() is not none, "the relay says that it's listening")
+  relay
+}

@@ -1,0 +1,96 @@
+// Checks the built relay under a small memory limit, which a simulated scene doesn't have. It runs
+// out of room for clients, and then for satellites, and has to go on serving those that it has.
+import exec
+import net
+import settings
+import tasks
+import ./driver { ask, check, for_a_thousand, set, sets_per_push, start_relay }
+
+// Half of the limit is for connections, at 2 MB each.
+const small_memory = exec.EnvVar { name: "STET_MEMORY", value: "32M" }
+const max_clients = 8
+
+const empty_reply = "NONE 1\nEND\n"
+
+// Asks for a satellite that isn't held, and leaves the connection open.
+fn pull_on(client: net.Conn) -> Text {
+  check(Net.write(client, "PULL 1\n") is :sent, "the request is sent")
+  var reply = List<u8>()
+  while reply != empty_reply
+    and tasks.limit_waits(30s, () => Net.read(client, edit reply, 100)) is :ok(_) {}
+  reply.utf8_lossy()
+}
+
+fn check_too_many_clients(port: net.Port) {
+  var clients = List<net.Conn>()
+  for _ in 0..max_clients {
+    client = net.connect("127.0.0.1", port)
+    check(pull_on(client) == empty_reply, "each client that fits is served")
+    clients.push(client)
+  }
+
+  check(pull_on(net.connect("127.0.0.1", port)) == "ERROR busy\n", "one more is turned away")
+  for client in clients {
+    check(pull_on(client) == empty_reply, "the others are still served")
+  }
+
+  // It takes the relay a moment to see that they've gone.
+  clients.clear()
+  for _ in 0..100 {
+    reply = pull_on(net.connect("127.0.0.1", port))
+    if reply == empty_reply { return }
+    check(reply == "ERROR busy\n", "a client is either served or told why not")
+    _ = tasks.sleep(100ms)
+  }
+
+  panic("no client was served after the others had left")
+}
+
+// Pushes new satellites until one is refused, and returns those that were stored.
+fn fill(port: net.Port) -> List<Int> {
+  var stored = List<Int>()
+  for first in 1..100_000 by sets_per_push {
+    answer = ask(port, "PUSH 1000\n" + for_a_thousand(first, each => set(each, 1)))
+    replies = answer.lines()
+    check(replies.size == sets_per_push, "each set is answered")
+    for i, reply in replies {
+      satellite = first + i
+      if reply == "STORED {satellite}" {
+        stored.push(satellite)
+      } else {
+        check(reply == "REFUSED {satellite} satellite no-room", "a set is only refused for room")
+      }
+    }
+
+    if stored.size < first - 1 + sets_per_push { return stored }
+  }
+
+  panic("50 MB of sets were stored in 32 MB")
+}
+
+fn check_too_many_satellites(port: net.Port) {
+  stored = fill(port)
+  check(stored.size > 20_000, "over half of the memory is used before a satellite is refused")
+
+  updates = for_a_thousand(1, each => set(each, 2))
+  check(
+    ask(port, "PUSH 1000\n{updates}") == for_a_thousand(1, each => "STORED {each}\n"),
+    "the satellites that are held stay up to date",
+  )
+  check(
+    ask(port, "PULL{for_a_thousand(1, each => " {each}")}\n") == "{updates}END\n",
+    "there's room for the largest pull",
+  )
+  check(
+    ask(port, "SINCE {stored.size}\n") == "{updates}END {stored.size + sets_per_push}\n",
+    "there's room for the largest page, and no refused set was counted as a change",
+  )
+}
+
+fn main() {
+  port = settings.port("PORT") else panic("PORT isn't set")
+  relay = start_relay(port, [small_memory])
+  check_too_many_clients(port)
+  check_too_many_satellites(port)
+  check(exec.stop(relay, :term, 30s) is :exited(0), "the relay stops cleanly")
+}

@@ -29,7 +29,9 @@ claim never uses Catalog.store except [relay.State.push, records.replay]
 claim before listener.Connection.send(_, sent) inside talk.handle_connection {
   sent == "ERROR bad-request\n"
     or sent == "ERROR unavailable\n"
-    or (last talk.carry_out returned answer and sent == answer and relay.is_all_saved())
+    or (last talk.carry_out returned answer
+      and sent == answer
+      and after talk.carry_out returned _ { relay.has_synced() })
 }
 
 claim never uses network.io except [

@@ -162,14 +162,8 @@ fn write_checkpoint(checkpoint: wal.Checkpoint) -> Bool {
   true
 }
 
-// Whether the log has been synced up to its end since the catalog was last read or changed.
-pub spec fn is_all_saved() -> Bool {
-  after State.push returned _ { has_synced() }
-    and after State.pull returned _ { has_synced() }
-    and after State.changes_after returned _ { has_synced() }
-}
-
-spec fn has_synced() -> Bool {
+// Whether the log was found to be on disk, up to what was then its end.
+pub spec fn has_synced() -> Bool {
   any wal.last_seq() returned n { wal.wait_synced(n) returned true }
 }
 

@@ -4,7 +4,7 @@ import tasks
 import server/scenarios {
   checkpoint, kill, power_loss, send_sigterm, set_disk_fault, start, wait, write_bytes,
 }
-import ./model { Model, offer, Orbit, Request }
+import ./model { Model, offer, Offers, Orbit, Request }
 import ./samples { push_request, Sample, sample, with_check_digit }
 
 with scenarios
@@ -467,10 +467,16 @@ test "the relay answers as the model does, through any restarts" (steps: Steps) 
 test "with more than a page of sets, it still answers as the model does" (steps: Steps, how: Stop) {
   with_relay(() => {
     var plain = fill_past_a_page()
-    expect_same_answers(
-      edit plain,
-      steps + [:ask(:since(0)), :stop(how), :ask(:since_1000_plus(0))],
-    )
+    expect_same_answers(edit plain, steps)
+
+    // The catalog changes, and the relay restarts, between a station's two pages.
+    update: Offers = [offer(2, :last, :highest), offer(1, :last, :highest, :first)]
+    expect_same_answers(edit plain, [
+      :ask(:since(0)),
+      :ask(:push(update)),
+      :stop(how),
+      :ask(:since_1000_plus(0)),
+    ])
   })
 }
 
@@ -543,8 +549,8 @@ test "pages that race with pushes have a sequential explanation" (
   with_relay(() => {
     filled = fill_past_a_page()
     set_disk_fault(:slow(200ms))
-    exchanges =
-      run_clients([first, [:push_one(2, :noon, :ten)] + second, [:since(0), :since_1000_plus(0)]])
+    update: Offers = [offer(2, :noon, :ten), offer(1, :noon, :ten, :second)]
+    exchanges = run_clients([first, [:push(update)] + second, [:since(0), :since_1000_plus(0)]])
     expect exchanges.all(is_answered)
     expect exchanges.any(exchange => exchange.result is some(reply) and reply.contains("MORE"))
     expect has_sequential_explanation(filled, exchanges)

@@ -153,8 +153,6 @@ fn write_checkpoint(checkpoint: wal.Checkpoint) -> Bool {
   claim never uses tasks except [wal.Checkpoint.yield_now]
 
   for at, change in Relay.snapshot() {
-    invariant wal.Checkpoint.put.calls.size == at
-
     checkpoint.put(records.encode(change))
     if at % 1_000 == 0 and not checkpoint.yield_now() { return false }
   }

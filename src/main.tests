@@ -602,7 +602,8 @@ test "a push that's cut off, or has a line that's too long, stores none of its s
     expect write_bytes("cut off", first_half, 1s).bytes() == ""
     scenarios.close("cut off")
 
-    reply = write_bytes("wordy", "{first_half}{"1".repeat(257)}\n", 1s)
+    earlier_line = each("", "{sample(6, 1, 1).line_1()}\n")  // So either line of a set is too long.
+    reply = write_bytes("wordy", "{first_half}{earlier_line}{"1".repeat(257)}\n", 1s)
     expect reply.bytes() == "ERROR line-too-long\n" and reply.is_closed()
     expect push([sample(5, 1, 1)]) == "STORED 5\n"
   })

@@ -9,15 +9,22 @@ pub fn check(holds: Bool, what: Str) {
   if not holds { panic("expected that {what}") }
 }
 
-// The first 100,000 satellites have the longest lines allowed.
-fn line(satellite: Int, body: Str) -> Text {
+pub const longest_line = 256
+
+fn line(body: Str, min_size: Size) -> Text {
   sum = body.bytes.sum(byte => Int(byte.to_digit(10) else 0)) + body.count("-")
-  "{body.pad_end(if satellite <= 100_000 { 254 } else { 0 })} {sum % 10}\n"
+  "{body.pad_end(max(min_size - 2, 0))} {sum % 10}\n"
 }
 
+// Each line is padded with spaces to `line_size`.
+pub fn padded_set(satellite: Int, version: Int, line_size: Size) -> Text {
+  line("1 {satellite} 2027-01-0{version}T00:00:00Z {version}", line_size)
+    + line("2 {satellite} -0.{version}", line_size)
+}
+
+// The first 100,000 satellites have the longest lines allowed.
 pub fn set(satellite: Int, version: Int) -> Text {
-  line(satellite, "1 {satellite} 2027-01-0{version}T00:00:00Z {version}")
-    + line(satellite, "2 {satellite} -0.{version}")
+  padded_set(satellite, version, if satellite <= 100_000 { longest_line } else { 0 })
 }
 
 pub fn for_a_thousand(first: Int, text: fn(Int) -> Text) -> Text {

@@ -4,7 +4,7 @@ import exec
 import net
 import settings
 import tasks
-import ./driver { ask, check, for_a_thousand, set, sets_per_push, start_relay }
+import ./driver { ask, check, for_a_thousand, padded_set, set, sets_per_push, start_relay }
 
 // Half of the limit is for connections, at 2 MB each.
 const small_memory = exec.EnvVar { name: "STET_MEMORY", value: "32M" }
@@ -46,11 +46,11 @@ fn check_too_many_clients(port: net.Port) {
   panic("no client was served after the others had left")
 }
 
-// Pushes new satellites until one is refused, and returns those that were stored.
+// Pushes new satellites, with short lines, until one is refused. Returns those that were stored.
 fn fill(port: net.Port) -> List<Int> {
   var stored = List<Int>()
-  for first in 1..100_000 by sets_per_push {
-    answer = ask(port, "PUSH 1000\n" + for_a_thousand(first, each => set(each, 1)))
+  for first in 1..200_000 by sets_per_push {
+    answer = ask(port, "PUSH 1000\n" + for_a_thousand(first, each => padded_set(each, 1, 0)))
     replies = answer.lines()
     check(replies.size == sets_per_push, "each set is answered")
     for i, reply in replies {
@@ -65,24 +65,29 @@ fn fill(port: net.Port) -> List<Int> {
     if stored.size < first - 1 + sets_per_push { return stored }
   }
 
-  panic("50 MB of sets were stored in 32 MB")
+  panic("200,000 sets were stored in 32 MB")
 }
 
 fn check_too_many_satellites(port: net.Port) {
   stored = fill(port)
   check(stored.size > 20_000, "over half of the memory is used before a satellite is refused")
 
+  for satellites in stored.chunks(sets_per_push) {
+    longest_sets = satellites.map(each => set(each, 2)).join("")
+    check(
+      ask(port, "PUSH {satellites.size}\n{longest_sets}")
+        == satellites.map(each => "STORED {each}\n").join(""),
+      "the satellites that are held stay up to date, though their sets grow",
+    )
+  }
+
   updates = for_a_thousand(1, each => set(each, 2))
-  check(
-    ask(port, "PUSH 1000\n{updates}") == for_a_thousand(1, each => "STORED {each}\n"),
-    "the satellites that are held stay up to date",
-  )
   check(
     ask(port, "PULL{for_a_thousand(1, each => " {each}")}\n") == "{updates}END\n",
     "there's room for the largest pull",
   )
   check(
-    ask(port, "SINCE {stored.size}\n") == "{updates}END {stored.size + sets_per_push}\n",
+    ask(port, "SINCE {stored.size}\n") == "{updates}MORE {stored.size + sets_per_push}\n",
     "there's room for the largest page, and no refused set was counted as a change",
   )
 }

@@ -59,6 +59,29 @@ pub fn exchange(port: net.Port, requests: [Text]) -> List<Text> {
 
 pub fn ask(port: net.Port, request: Text) -> Text { exchange(port, [request])[0] }
 
+// Pushes new satellites until one is refused. Returns those that were stored.
+pub fn fill_until_refused(port: net.Port, line_size: Size) -> List<Int> {
+  var stored = List<Int>()
+  for first in 1..500_000 by sets_per_push {
+    sets = for_a_thousand(first, each => padded_set(each, 1, line_size))
+    answer = ask(port, "PUSH 1000\n{sets}")
+    replies = answer.lines()
+    check(replies.size == sets_per_push, "each set is answered")
+    for i, reply in replies {
+      satellite = first + i
+      if reply == "STORED {satellite}" {
+        stored.push(satellite)
+      } else {
+        check(reply == "REFUSED {satellite} satellite no-room", "a set is only refused for room")
+      }
+    }
+
+    if stored.size < first - 1 + sets_per_push { return stored }
+  }
+
+  panic("no satellite was refused")
+}
+
 pub fn relay_command(port: net.Port) -> exec.Command {
   program = Env.get("PROGRAM") else panic("PROGRAM isn't set")
   exec.any_program(program, ["--listen", "127.0.0.1:{port}", "--data", "data"])

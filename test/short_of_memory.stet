@@ -4,7 +4,7 @@ import exec
 import net
 import settings
 import tasks
-import ./driver { ask, check, for_a_thousand, padded_set, set, sets_per_push, start_relay }
+import ./driver { ask, check, fill_until_refused, for_a_thousand, set, sets_per_push, start_relay }
 
 // Half of the limit is for connections, at 2 MB each.
 const small_memory = exec.EnvVar { name: "STET_MEMORY", value: "32M" }
@@ -46,30 +46,8 @@ fn check_too_many_clients(port: net.Port) {
   panic("no client was served after the others had left")
 }
 
-// Pushes new satellites, with short lines, until one is refused. Returns those that were stored.
-fn fill(port: net.Port) -> List<Int> {
-  var stored = List<Int>()
-  for first in 1..200_000 by sets_per_push {
-    answer = ask(port, "PUSH 1000\n" + for_a_thousand(first, each => padded_set(each, 1, 0)))
-    replies = answer.lines()
-    check(replies.size == sets_per_push, "each set is answered")
-    for i, reply in replies {
-      satellite = first + i
-      if reply == "STORED {satellite}" {
-        stored.push(satellite)
-      } else {
-        check(reply == "REFUSED {satellite} satellite no-room", "a set is only refused for room")
-      }
-    }
-
-    if stored.size < first - 1 + sets_per_push { return stored }
-  }
-
-  panic("200,000 sets were stored in 32 MB")
-}
-
 fn check_too_many_satellites(port: net.Port) {
-  stored = fill(port)
+  stored = fill_until_refused(port, 0)
   check(stored.size > 20_000, "over half of the memory is used before a satellite is refused")
 
   for satellites in stored.chunks(sets_per_push) {

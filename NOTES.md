@@ -10,9 +10,6 @@
 - **Should the relay start after a crash if the end of its log is damaged?** It can't tell that from
   a write that was cut short, so it starts, and may lack sets that it had acknowledged. Rules 4 to 6
   then don't hold (README.md, Damaged data). Refusing would need an operator after ordinary crashes.
-- **Should an update be refused when memory is short?** It never is, so that held satellites stay
-  fresh. But if short sets fill the memory and longer ones then replace them, large requests are
-  reset until the limit is raised.
 
 ## Rules that must always hold
 1. A satellite's set is only ever replaced by one with both a later epoch and a higher element

@@ -5,6 +5,7 @@ must only panic explicitly
 
 import cli
 import net
+import runtime
 import system
 import tasks
 import server/config
@@ -53,8 +54,9 @@ fn main() {
 
   var catalog = Catalog.new()
   var log = wal.open(data.path(), "sets", saved => records.replay(edit catalog, saved))
+  max_satellites = relay.satellites_that_fit(runtime.read(:memory_limit))
   with wal.Wal = edit log {
-    with Relay = relay.State.new(catalog) {
+    with Relay = relay.State.new(catalog, max_satellites) {
       has_listened = tasks.cancel_when(() => serve(address), relay.run_log)
       if not has_listened { tasks.quit(1) }
     }

@@ -1,7 +1,6 @@
 // The catalog that all connections share. No method waits, so each runs without interruption.
 // What a method returns may not be on disk yet, so pass any reply through `once_saved`.
 import logging
-import server/config
 import server/wal
 import ./catalog { Catalog, Change, Page, PageSize, Point, Stale }
 import ./element_set { ElementSet, Field, Satellite }
@@ -25,8 +24,18 @@ spec fn is_as_fresh(found: ElementSet?, set: ElementSet) -> Bool {
     and (it == set or (it.epoch > set.epoch and it.number > set.number))
 }
 
-pub fn State.new(take catalog: Catalog, max_satellites: Size = 1_000_000) -> State {
-  claim identical(result.catalog, old catalog)
+// A satellite is never dropped and its updates are never refused, so it's given its share of the
+// memory limit in advance. The longest set takes about 700 bytes, and twice that while a checkpoint
+// holds the one that it replaced. The rest is for requests and replies.
+const memory_per_satellite = 3 << 10
+
+pub fn satellites_that_fit(memory_limit: Int?) -> Size {
+  most = 1_000_000
+  if memory_limit is some(limit) { (limit / memory_per_satellite).clamp(0, most) } else { most }
+}
+
+pub fn State.new(take catalog: Catalog, max_satellites: Size) -> State {
+  claim identical(result.catalog, old catalog) and result.max_satellites == max_satellites
   claim every _, change in (old catalog).held { result.accepted.has(change.set.value) }
 
   accepted: ProofOnly<List<ElementSet>> =
@@ -66,8 +75,10 @@ pub fn State.push(edit self, take set: ElementSet) -> Refusal? {
     none => result is none or result == :no_room or (result == :not_saved and wal.write failed _)
   }
 
-  // However full the relay is, the satellites that it has stay up to date.
-  claim if (old @catalog).held.has(old set.satellite) { result != :no_room }
+  // Only a new satellite is refused for room, and exactly when the relay is full.
+  claim (result == :no_room)
+    == (not (old @catalog).held.has(old set.satellite)
+      and (old @catalog).held.size >= old @max_satellites)
 
   if @catalog.staleness(set) is some(stale) { return :stale(stale) }
   if not @has_room_for(set.satellite) { return :no_room }
@@ -84,17 +95,8 @@ pub fn State.push(edit self, take set: ElementSet) -> Refusal? {
   none
 }
 
-// A full relay still needs room for the largest request and its reply.
-const spare_memory = 2 << 20
-
 fn State.has_room_for(self, satellite: Satellite) -> Bool {
-  claim if @catalog.held.has(satellite) { result }
-  claim if not @catalog.held.has(satellite) {
-    result == (@catalog.held.size < @max_satellites and config.has_memory_for_growth returned true)
-  }
-
-  @catalog.held.has(satellite)
-    or (@catalog.held.size < @max_satellites and config.has_memory_for_growth(spare_memory))
+  @catalog.held.has(satellite) or @catalog.held.size < @max_satellites
 }
 
 // The freshest set for each of these satellites, all as of one instant.

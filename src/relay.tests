@@ -18,3 +18,11 @@ test "a full relay refuses new satellites, and still updates the ones that it ha
     expect state.pull([5, 6, 7]).map(set => set?.number) == [2, 1, none]
   }
 }
+
+test satellites_that_fit {
+  16 << 20 => 5_461
+  1 << 30  => 349_525
+  3 << 30  => 1_000_000
+  1 << 40  => 1_000_000
+  none     => 1_000_000
+}

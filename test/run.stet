@@ -12,6 +12,9 @@ import ./driver {
 const tracker_count = 100
 const satellite_count = 1_000_000
 
+// README.md says that this is enough for a million.
+const enough_memory = exec.EnvVar { name: "STET_MEMORY", value: "3G" }
+
 fn fill(port: net.Port) {
   for start in 1..=satellite_count by tracker_count * sets_per_push {
     firsts = List.filled_by(tracker_count, i => start + i * sets_per_push)
@@ -48,7 +51,7 @@ fn check_every_set(port: net.Port) {
 
 fn main() {
   port = settings.port("PORT") else panic("PORT isn't set")
-  first_run = start_relay(port)
+  first_run = start_relay(port, [enough_memory])
   fill(port)
   reply = ask(port, "PUSH 2\n{set(satellite_count + 1, 1)}{set(1, 2)}")
   check(reply == "REFUSED 1000001 satellite no-room\nSTORED 1\n", "a full relay takes only updates")
@@ -58,7 +61,7 @@ fn main() {
   )
   _ = exec.stop(first_run, :kill, 10s)
 
-  second_run = start_relay(port)
+  second_run = start_relay(port, [enough_memory])
   check_every_set(port)
   largest_pull = "PULL{for_a_thousand(1, each => " {each.zero_pad(9)}")}\n"
   for pulled in exchange(port, List.filled(tracker_count, largest_pull)) {

@@ -48,7 +48,7 @@ fn check_too_many_clients(port: net.Port) {
 
 fn check_too_many_satellites(port: net.Port) {
   stored = fill_until_refused(port, 0)
-  check(stored.size > 20_000, "over half of the memory is used before a satellite is refused")
+  check(stored.size == 32 * 1_024 / 3, "a satellite is taken for each 3 KB of the limit")
 
   for satellites in stored.chunks(sets_per_push) {
     longest_sets = satellites.map(each => set(each, 2)).join("")

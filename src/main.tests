@@ -83,6 +83,16 @@ test "an epoch may end in +0100 or +01, and is the same instant after a restart"
   })
 }
 
+test "a leap second is earlier than the second that follows it" {
+  with_relay(() => {
+    expect push_bodies("1 5 2017-01-01T00:00:00.2Z 1", "2 5 x") == "STORED 5\n"
+    expect push_bodies("1 5 2016-12-31T23:59:60.7Z 2", "2 5 x") == "REFUSED 5 epoch not-advanced\n"
+
+    expect push_bodies("1 6 2016-12-31T23:59:60.7Z 1", "2 6 x") == "STORED 6\n"
+    expect push_bodies("1 6 2017-01-01T00:00:00.2Z 2", "2 6 x") == "STORED 6\n"
+  })
+}
+
 // NOTES.md asks whether this should change.
 test "a set from the far future is stored, and nothing earlier replaces it" {
   with_relay(() => {

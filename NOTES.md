@@ -26,6 +26,7 @@
 - A push that's cut off, or has a line that's too long, stores none of its sets.
 - Numbers are compared by value, so satellite `00005` is satellite `5`.
 - Epochs are compared as instants, to the microsecond. Two that differ by less can be a tie.
+- A leap second, 23:59:60 UTC, is accepted on any 30 June or 31 December, and comes before midnight.
 - A set with several faults is told of one, and check digits are looked at first.
 - A set whose push was cut short by a crash may be held after the restart, though nobody saw it before.
 - Pulls go on while the disk is full. They get `ERROR unavailable` only while a stored set can't be

@@ -24,10 +24,16 @@ pub table Field | label: Str {
 
 pub data Invalid { field: Field }
 
+// An instant, in seconds since 1970. That count leaves out leap seconds, so one of those goes on
+// from the second before it, with `micros` of a million or more.
+pub data Epoch { seconds: Int, micros: Int }
+
+Epoch is Ordered
+
 // Only `parse` makes one of these.
 pub type ElementSet {
   pub readonly satellite: Satellite,
-  pub readonly epoch: Moment,
+  pub readonly epoch: Epoch,
   pub readonly number: Int,
   pub readonly line_1: Text,
   pub readonly line_2: Text,
@@ -36,7 +42,7 @@ pub type ElementSet {
   claim is_well_formed(@line_1.bytes, @line_2.bytes)
   // The values that a set is filed and judged by are those that a station reads in its lines.
   claim satellite_in(@line_1.bytes) == @satellite and satellite_in(@line_2.bytes) == @satellite
-  claim epoch_micros_in(@line_1.bytes) == @epoch.micros()
+  claim epoch_in(@line_1.bytes) == @epoch
   claim number_in(@line_1.bytes) == @number
 
 // The format, as README.md gives it. The limit on a line's size is kept where the line is read.
@@ -48,7 +54,7 @@ pub spec fn is_well_formed(line_1: [u8], line_2: [u8]) -> Bool {
     and satellite_in(line_1) is some(satellite)
     and 1 <= satellite <= 999_999_999
     and satellite_in(line_2) == satellite
-    and epoch_micros_in(line_1) is not none
+    and epoch_in(line_1) is not none
     and number_in(line_1) is not none
 }
 
@@ -63,11 +69,16 @@ spec fn is_line(line: [u8], first_word: [u8]) -> Bool {
 
 pub spec fn satellite_in(line: [u8]) -> Int? { (try line.word_list().get(1)).parse_digits(10) }
 
-pub spec fn epoch_micros_in(line_1: [u8]) -> Int? {
-  word = try line_1.word_list().get(2)
+pub spec fn epoch_in(line_1: [u8]) -> Epoch? { epoch_of(try line_1.word_list().get(2)) }
+
+spec fn epoch_of(word: [u8]) -> Epoch? {
   if not time.is_valid_timestamp(word) { return none }
   (seconds, nanoseconds, _) = try time.parsed_timestamp(word)
-  seconds * 1_000_000 + nanoseconds / 1_000
+
+  // They're always in this range, but `time` doesn't claim so of its spec.
+  if not 0 <= nanoseconds < 1_000_000_000 { return none }
+  leap = if word.get(17) == '6' and word.get(18) == '0' { 1 } else { 0 }
+  Epoch { seconds: seconds - leap, micros: leap * 1_000_000 + nanoseconds / 1_000 }
 }
 
 pub spec fn number_in(line_1: [u8]) -> Int? { (try line_1.word_list().get(3)).parse_digits(10) }
@@ -123,12 +134,30 @@ pub fn parse(line_1: [u8], line_2: [u8]) -> ElementSet fails Invalid {
 
   ElementSet {
     satellite,
-    epoch: time.parse(epoch) else fail Invalid { field: :epoch },
+    epoch: parse_epoch(epoch) else fail Invalid { field: :epoch },
     number: number.parse_digits(10) else fail Invalid { field: :number },
     line_1: text_1,
     line_2: text_2,
   }
 }
+
+fn parse_epoch(word: Str) -> Epoch? {
+  claim result == epoch_of(word.bytes)
+
+  timestamp = time.Timestamp.parse(word) catch _ { return none }
+  (seconds, nanoseconds) = timestamp.to_parts()
+  micros = nanoseconds / 1_000
+
+  // `time` reads a leap second as the second after it.
+  if is_leap_second(word) {
+    return Epoch { seconds: seconds - 1, micros: micros + 1_000_000 }
+  }
+
+  Epoch { seconds, micros }
+}
+
+// A timestamp begins YYYY-MM-DDTHH:MM:SS, and no offset changes its seconds.
+fn is_leap_second(timestamp: [u8]) -> Bool { timestamp.slice(17, 19) == "60" }
 
 pub fn parse_satellite(word: [u8]) -> Satellite? { Satellite.of(try word.parse_digits(10)) }
 

@@ -7,7 +7,7 @@ const station_2 = "2 25544 51.6416 247.4627 0.0006703 130.5360 325.0288 15.72125
 test "a set is read from its two lines" {
   set = parse(station_1, station_2)
   expect set.satellite == 25544 and set.number == 4821
-  expect set.epoch == Moment.from_seconds(1_799_309_730)
+  expect set.epoch == Epoch { seconds: 1_799_309_730, micros: 0 }
   expect set.line_1 == station_1 and set.line_2 == station_2
 }
 
@@ -55,13 +55,14 @@ test "any satellite, epoch and element number are read as they were written" (
   seconds = ((days * 24 + hour) * 60 + minute - offset) * 60 + second
   set = parse(line_1, line_2)
   expect set.satellite == satellite and set.number == number
-  expect set.epoch.micros() == seconds * 1_000_000 + micros
+  expect set.epoch == Epoch { seconds, micros }
 }
 
 // The instant that a set with this epoch is judged by, or none if the set is refused.
 fn epoch_in_utc(epoch: Str) -> Text? {
   set = parse(with_check_digit("1 5 {epoch} 1"), with_check_digit("2 5 x")) catch _ { return none }
-  "{set.epoch}"
+  second = Moment.from_seconds(set.epoch.seconds)
+  if set.epoch.micros == 0 { "{second}" } else { "{second} + {set.epoch.micros} us" }
 }
 
 // RFC 3339 has no offsets like +0100 or +01, but saved sets may, so they have to stay readable.
@@ -72,7 +73,7 @@ test epoch_in_utc {
   "2027-01-07T08:15:30-0330"  => "2027-01-07T11:45:30.000Z"
   "2027-01-07T08:15:30-03"    => "2027-01-07T11:15:30.000Z"
   "2027-01-07t08:15:30z"      => "2027-01-07T08:15:30.000Z"
-  "2016-12-31T23:59:60Z"      => "2017-01-01T00:00:00.000Z"
+  "2016-12-31T23:59:60Z"      => "2016-12-31T23:59:59.000Z + 1000000 us"
   "0000-01-01T00:00:00Z"      => "0000-01-01T00:00:00.000Z"
   "9999-12-31T23:59:59Z"      => "9999-12-31T23:59:59.000Z"
   "9999-12-31T23:59:59-01"    => none

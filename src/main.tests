@@ -369,6 +369,15 @@ test "after SIGTERM, a changed byte in any set or a log that's cut short gives e
   })
 }
 
+test "after SIGTERM, a log whose two files are both empty gives exit code 4" {
+  with_relay(() => {
+    push_one_by_one(twenty_sets)
+    send_sigterm()
+    for path in ["data/sets.0", "data/sets.1"] { scenarios.write_file(path, "") }
+    expect exit_code_of_a_start() == 4
+  })
+}
+
 // Soon after a sync, the log notes that it was complete. A kill leaves that note in the file.
 test "after a kill at a quiet time, a changed byte in any set gives exit code 4" {
   with_relay(() => {

@@ -378,6 +378,45 @@ test "after SIGTERM, a log whose two files are both empty gives exit code 4" {
   })
 }
 
+type Place = Int where 0 <= it <= 1_500
+type Fate = kept | removed | cut_to(Place) | changed_at(Place)
+
+fn befall(path: Str, fate: Fate) {
+  var saved = scenarios.read_file_bytes(path) else panic("the log has two files")
+  match fate {
+    :kept => {}
+    :removed => return scenarios.remove_file(path)
+    :cut_to(size) => saved.truncate(size)
+    :changed_at(at) => if at < saved.size { saved[at] ^= 1 }
+  }
+
+  scenarios.write_file(path, saved)
+}
+
+test "after SIGTERM, whatever befalls the log's files, each start has every set or exits with 4" (
+  fates: (Fate, Fate),
+  has_checkpoint: Bool,
+) {
+  with_relay(() => {
+    _ = push(twenty_sets)
+    if has_checkpoint { wait(2h) }
+    send_sigterm()
+    befall("data/sets.0", fates.0)
+    befall("data/sets.1", fates.1)
+
+    for _ in 0..2 {
+      before = checkpoint()
+      start([])
+      if before.exit_codes() == [4] {
+        expect fates != (:kept, :kept)
+      } else {
+        expect since(0) == "{lines_of(twenty_sets)}END 20\n"
+        send_sigterm()
+      }
+    }
+  })
+}
+
 // Soon after a sync, the log notes that it was complete. A kill leaves that note in the file.
 test "after a kill at a quiet time, a changed byte in any set gives exit code 4" {
   with_relay(() => {

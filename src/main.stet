@@ -12,6 +12,7 @@ import server/config
 import server/listener
 import server/wal
 import ./catalog { Catalog }
+import ./data_folder
 import ./records
 import ./relay { Relay }
 import ./talk
@@ -52,6 +53,7 @@ fn main() {
   Options { listen: address, data } = cli.read<Options>("relay")
   config.reserve_port(address.host, address.port)  // Clients wait while the log is replayed.
 
+  data_folder.refuse_if_emptied(data.path())
   var catalog = Catalog.new()
   var log = wal.open(data.path(), "sets", saved => records.replay(edit catalog, saved))
   max_satellites = relay.satellites_that_fit(runtime.read(:memory_limit))
@@ -59,6 +61,7 @@ fn main() {
     with Relay = relay.State.new(catalog, max_satellites) {
       has_listened = tasks.cancel_when(() => serve(address), relay.run_log)
       if not has_listened { tasks.quit(1) }
+      if Relay.has_sets() { data_folder.mark_as_having_sets(data.path()) }
     }
   }
 }

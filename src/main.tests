@@ -372,9 +372,24 @@ test "after SIGTERM, a changed byte in any set or a log that's cut short gives e
 test "after SIGTERM, a log whose two files are both empty gives exit code 4" {
   with_relay(() => {
     push_one_by_one(twenty_sets)
+    if each(false, true) { wait(2h) }  // Then the log is only a checkpoint.
     send_sigterm()
     for path in ["data/sets.0", "data/sets.1"] { scenarios.write_file(path, "") }
     expect exit_code_of_a_start() == 4
+  })
+}
+
+test "whatever fails as it stops and starts, a sound log isn't taken for an emptied one" {
+  with_relay(() => {
+    sets = twenty_sets[..each(0, 1)]
+    push_one_by_one(sets)
+    simulate(() => {
+      restart(:terminated)
+      restart(:killed)
+    })
+
+    restart(:power_cut)
+    expect since(0) == "{lines_of(sets)}END {sets.size}\n"
   })
 }
 

@@ -6,7 +6,7 @@ import ./catalog { Catalog, Change, Page, PageSize, Point, Stale }
 import ./element_set { ElementSet, Field, Satellite }
 import ./records
 
-pub shared port Relay = State { push, pull, changes_after, snapshot }
+pub shared port Relay = State { push, pull, changes_after, has_sets, snapshot }
 
 pub type State {
   catalog: Catalog,
@@ -123,6 +123,8 @@ pub fn State.changes_after(self, since: Point, max_changes: PageSize) -> Page? {
   if since > @catalog.latest { return none }
   @catalog.changes_after(since, max_changes)
 }
+
+pub fn State.has_sets(self) -> Bool { not @catalog.held.is_empty() }
 
 pub fn State.snapshot(self) -> List<Change> {
   claim every _, change in @catalog.held { result.has(change) }

@@ -69,7 +69,9 @@ pub fn push_reply(outcome: Outcome) -> Text {
       some(:stale(:epoch)) => result == "REFUSED {satellite} epoch not-advanced\n"
       some(:stale(:number)) => result == "REFUSED {satellite} element-number not-advanced\n"
       some(:stale(:both)) => result == "REFUSED {satellite} epoch,element-number not-advanced\n"
-      some(:invalid(_) | :no_room | :not_saved) => result.starts_with("REFUSED {satellite} ")
+      some(:invalid(field)) => result == "REFUSED {satellite} {field.label} invalid\n"
+      some(:no_room) => result == "REFUSED {satellite} satellite no-room\n"
+      some(:not_saved) => result == "REFUSED {satellite} storage unavailable\n"
     }
   }
 

@@ -138,6 +138,7 @@ pub fn Catalog.changes_after(self, since: Point, max_changes: PageSize) -> Page 
       }
     }
 
+    // The page so far has exactly the held sets up to `until`, in order.
     invariant every _, held in @held {
       if since < held.point <= until { changes.has(held) }
     }

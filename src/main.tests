@@ -4,8 +4,8 @@ import tasks
 import server/scenarios {
   checkpoint, kill, power_loss, send_sigterm, set_disk_fault, start, wait, write_bytes,
 }
-import ./model { Model, offer, Offers, Orbit, Request }
-import ./samples { push_request, Sample, sample, with_check_digit }
+import ./model { Model, offer, Offers, Orbit, Request, Sent }
+import ./samples { push_request, Sample, sample, split_point, with_check_digit }
 
 with scenarios
 
@@ -29,7 +29,13 @@ fn push(sets: [Sample]) -> Text { call("tracker", push_request(sets)) }
 
 fn pull(satellites: Str) -> Text { call("station", "PULL {satellites}\n") }
 
-fn since(point: Int) -> Text { call("station", "SINCE {point}\n") }
+// The reply, without the point at its end.
+fn since(point: Str) -> Text { split_point(call("station", "SINCE {point}\n")).0 }
+
+// The point that a station is given in return for this one.
+fn point_after(point: Str) -> Text {
+  split_point(call("station", "SINCE {point}\n")).1 else panic("no point was given")
+}
 
 fn lines_of(sets: [Sample]) -> Text { sets.map(set => set.lines()).join("") }
 
@@ -154,17 +160,21 @@ test "a pull may name 1,000 satellites, and no more" {
 
 test "a station is given the freshest of each set that changed after its point" {
   with_relay(() => {
-    expect since(0) == "END 0\n"
+    expect since("0") == "END\n"
+    at_first = point_after("0")
     (older, other, newer) = (sample(5, 1, 1), sample(6, 1, 1), sample(5, 2, 2))
     _ = push([older, other])
-    expect since(0) == "{lines_of([older, other])}END 2\n"
+    expect since("0") == "{lines_of([older, other])}END\n"
+    after_two = point_after("0")
 
     _ = push([other, newer])  // A refused set isn't a change.
-    expect since(0) == "{lines_of([other, newer])}END 3\n"
-    expect since(2) == "{newer.lines()}END 3\n"
-    expect since(3) == "END 3\n"
-    expect since(4) == "UNKNOWN-POINT\n"
-    expect since(3) == "END 3\n"
+    expect since("0") == "{lines_of([other, newer])}END\n"
+    expect since(at_first) == since("0")
+    expect since(after_two) == "{newer.lines()}END\n"
+    after_three = point_after(after_two)
+    expect since(after_three) == "END\n"
+    expect since("4") == "UNKNOWN-POINT\n"
+    expect point_after(after_three) == after_three
   })
 }
 
@@ -172,12 +182,13 @@ test "changes come 1,000 at a time, and one that's made between two pages isn't 
   with_relay(() => {
     first_page = List.filled_by(1_000, i => sample(i + 1, 1, 1))
     _ = push(first_page)
-    expect since(0) == "{lines_of(first_page)}END 1000\n"
+    expect since("0") == "{lines_of(first_page)}END\n"
 
     _ = push([sample(2_000, 1, 1)])
-    expect since(0) == "{lines_of(first_page)}MORE 1000\n"
+    expect since("0") == "{lines_of(first_page)}MORE\n"
+    second_page = point_after("0")
     _ = push([sample(1, 2, 2)])
-    expect since(1_000) == "{lines_of([sample(2_000, 1, 1), sample(1, 2, 2)])}END 1002\n"
+    expect since(second_page) == "{lines_of([sample(2_000, 1, 1), sample(1, 2, 2)])}END\n"
   })
 }
 
@@ -198,12 +209,16 @@ fn restart(how: Stop) {
 test "after a restart the relay has the same sets at the same points, and goes on from them" {
   with_relay(() => {
     (other, newer, newest) = (sample(6, 1, 1), sample(5, 2, 2), sample(5, 3, 3))
-    _ = push([sample(5, 1, 1), other, newer, sample(6, 1, 9)])
+    _ = push([sample(5, 1, 1), other])
+    after_two = point_after("0")
+    _ = push([newer, sample(6, 1, 9)])
+    after_three = point_after("0")
     restart(each(Stop.all))
-    expect since(0) == "{lines_of([other, newer])}END 3\n"
-    expect since(2) == "{newer.lines()}END 3\n"
+    expect point_after("0") == after_three
+    expect since("0") == "{lines_of([other, newer])}END\n"
+    expect since(after_two) == "{newer.lines()}END\n"
     expect push([sample(5, 2, 3), newest]) == "REFUSED 5 epoch not-advanced\nSTORED 5\n"
-    expect since(3) == "{newest.lines()}END 4\n"
+    expect since(after_three) == "{newest.lines()}END\n"
   })
 }
 
@@ -211,15 +226,17 @@ test "a checkpoint drops the replaced sets from the disk, and keeps the rest" {
   with_relay(() => {
     (older, other, newer, later) =
       (sample(5, 1, 1), sample(6, 1, 1), sample(5, 2, 2), sample(7, 1, 1))
-    _ = push([older, other, newer])
+    _ = push([older, other])
+    after_two = point_after("0")
+    _ = push([newer])
     expect scenarios.count_files_containing(older.line_1()) == 1
     wait(2h)
     expect scenarios.count_files_containing(older.line_1()) == 0
 
     _ = push([later])
     restart(each(Stop.all))
-    expect since(0) == "{lines_of([other, newer, later])}END 4\n"
-    expect since(2) == "{lines_of([newer, later])}END 4\n"
+    expect since("0") == "{lines_of([other, newer, later])}END\n"
+    expect since(after_two) == "{lines_of([newer, later])}END\n"
   })
 }
 
@@ -230,7 +247,7 @@ test "a full disk refuses pushes, and stations are still served" {
     before = checkpoint()
     set_disk_fault(:full)
     expect push([newer]) == "REFUSED 5 storage unavailable\n"
-    expect since(0) == "{older.lines()}END 1\n"
+    expect since("0") == "{older.lines()}END\n"
     expect before.was_logged("can't save a set")
 
     set_disk_fault(:ok)
@@ -276,7 +293,7 @@ test "nobody hears of a set before it's on disk" {
     expect send("client-0", "") == "STORED 5\n"
     expect send("client-1", "") == "REFUSED 5 epoch,element-number not-advanced\n"
     expect send("client-2", "") == "{set.lines()}END\n"
-    expect send("client-3", "") == "{set.lines()}END 1\n"
+    expect split_point(send("client-3", "")).0 == "{set.lines()}END\n"
   })
 }
 
@@ -285,17 +302,19 @@ test "whatever fails, a set that was acknowledged or served is kept, and a refus
   with_relay(() => {
     (older, newer) = (sample(5, 1, 1), sample(5, 2, 2))
     expect push([older]) == "STORED 5\n"
-    (reply, seen) = simulate(() => tasks.all(() => push([newer]), () => since(1)))
+    point = point_after("0")
+    (reply, seen) = simulate(() => tasks.all(() => push([newer]), () => since(point)))
 
     wait(1m)
-    held = since(0)
-    is_kept = held == "{newer.lines()}END 2\n"
-    expect is_kept or held == "{older.lines()}END 1\n"
+    held = since("0")
+    is_kept = held == "{newer.lines()}END\n"
+    expect since(point) == if is_kept { held } else { "END\n" }
+    expect is_kept or held == "{older.lines()}END\n"
     if reply.starts_with("STORED") or seen.contains(newer.line_1()) { expect is_kept }
     if reply.starts_with("REFUSED") { expect not is_kept }
 
     restart(:power_cut)
-    expect since(0) == held
+    expect since("0") == held
   })
 }
 
@@ -303,10 +322,12 @@ test "whatever fails during a checkpoint, the same sets are held afterwards" {
   with_relay(() => {
     (other, newer) = (sample(6, 1, 1), sample(5, 2, 2))
     _ = push([sample(5, 1, 1), other, newer])
+    point = point_after("0")
     simulate(() => wait(2h, jumps: 4))
 
     restart(:power_cut)
-    expect since(0) == "{lines_of([other, newer])}END 3\n"
+    expect since(point) == "END\n"
+    expect since("0") == "{lines_of([other, newer])}END\n"
   })
 }
 
@@ -326,7 +347,7 @@ test "sets that are pushed while a checkpoint is being written are kept" {
 
     set_disk_fault(:ok)
     restart(each(Stop.all))
-    expect since(0) == "{lines_of(originals[updates.size..] + updates)}END {1_000 + updates.size}\n"
+    expect since("0") == "{lines_of(originals[updates.size..] + updates)}END\n"
   })
 }
 
@@ -389,7 +410,7 @@ test "whatever fails as it stops and starts, a sound log isn't taken for an empt
     })
 
     restart(:power_cut)
-    expect since(0) == "{lines_of(sets)}END {sets.size}\n"
+    expect since("0") == "{lines_of(sets)}END\n"
   })
 }
 
@@ -425,7 +446,7 @@ test "after SIGTERM, whatever befalls the log's files, each start has every set 
       if before.exit_codes() == [4] {
         expect fates != (:kept, :kept)
       } else {
-        expect since(0) == "{lines_of(twenty_sets)}END 20\n"
+        expect since("0") == "{lines_of(twenty_sets)}END\n"
         send_sigterm()
       }
     }
@@ -468,7 +489,7 @@ fn expect_start_without(first_lost: Size, how: Damage) {
   damage(twenty_sets[first_lost], how)
   before = checkpoint()
   start([])
-  expect since(0) == "{lines_of(twenty_sets[..first_lost])}END {first_lost}\n"
+  expect since("0") == "{lines_of(twenty_sets[..first_lost])}END\n"
   expect before.was_logged("sets.torn")
 }
 
@@ -497,9 +518,9 @@ test "after a power failure, damage can lose most of the last push, whose points
     _ = push(twenty_sets)
     power_loss()
     expect_start_without(3, :changed_byte)
-    expect since(4) == "UNKNOWN-POINT\n"
+    expect since("4") == "UNKNOWN-POINT\n"
     expect push([sample(5, 1, 1)]) == "STORED 5\n"
-    expect since(4) == "END 4\n"
+    expect since("4") == "END\n"
   })
 }
 
@@ -508,70 +529,87 @@ test "after a power failure, damage can lose most of the last push, whose points
 type Step = ask(Request) | stop(Stop)
 type Steps = List<Step> where it.size <= 16
 
-// Gives the relay one set more than a page holds, and returns a model that has the same. Of the
-// satellites that generated requests name, 1 is then new and 2 is the oldest change.
-fn fill_past_a_page() -> Model {
-  history =
-    List.filled_by(1_001, i => Orbit { satellite: i + 2, epoch: :before_1970, number: :zero })
-  for sets in history.chunks(1_000) {
-    reply = call("tracker", "PUSH {sets.size}\n{sets.map(set => set.lines()).join("")}")
-    expect reply.count("STORED") == sets.size
-  }
+// A model of the relay, and the points that a client has been given, oldest first.
+data Expected { plain: Model = Model {}, points: List<Text> = ["0"] }
 
-  Model { history }
-}
-
-fn expect_same_answers(edit plain: Model, steps: [Step]) {
+fn Expected.check(edit self, steps: [Step]) {
   for step in steps {
     match step {
-      :ask(request) => expect call("client", request.text()) == plain.answer(request)
+      :ask(request) => {
+        sent = request.sent_with(@points)
+        reply = call("client", sent.text())
+        expect @plain.explains(sent, reply)
+        if split_point(reply).1 is some(point) { @points.push(point) }
+      }
       :stop(how) => restart(how)
     }
   }
 }
 
+// Gives the relay one set more than a page holds, with points after 1, 2, 1,000 and all of them. Of
+// the satellites that generated requests name, 1 is then new and 2 is the oldest change.
+fn fill_past_a_page() -> Expected {
+  var expected = Expected {}
+  for count in [1, 1, 998, 1] {
+    first = expected.plain.history.size + 2
+    sets =
+      List.filled_by(count, i => Orbit { satellite: first + i, epoch: :before_1970, number: :zero })
+    reply = call("tracker", "PUSH {count}\n{sets.map(set => set.lines()).join("")}")
+    expect reply.count("STORED") == count
+    expected.plain.history += sets
+    expected.check([:ask(:follow)])
+  }
+
+  expected
+}
+
 test "the relay answers as the model does, through any restarts" (steps: Steps) {
   with_relay(() => {
-    var plain = Model {}
-    expect_same_answers(edit plain, steps + [:ask(:since(0))])
+    var expected = Expected {}
+    expected.check(steps + [:ask(:follow), :ask(:since(0))])
   })
 }
 
 test "with more than a page of sets, it still answers as the model does" (steps: Steps, how: Stop) {
   with_relay(() => {
-    var plain = fill_past_a_page()
-    expect_same_answers(edit plain, steps)
+    var expected = fill_past_a_page()
+    expected.check(steps)
 
     // The catalog changes, and the relay restarts, between a station's two pages.
     update: Offers = [offer(2, :last, :highest), offer(1, :last, :highest, :first)]
-    expect_same_answers(edit plain, [
-      :ask(:since(0)),
-      :ask(:push(update)),
-      :stop(how),
-      :ask(:since_1000_plus(0)),
-    ])
+    expected.check([:ask(:since(0)), :ask(:push(update)), :stop(how), :ask(:follow)])
   })
 }
 
-type Exchange = concurrency_check.Call<Request, Text>
+type Exchange = concurrency_check.Call<Sent, Text>
 
-// Runs one client for each list of requests, all at once. An exchange has no result if the relay
-// couldn't give one.
-fn run_clients(clients: [List<Request>]) -> List<Exchange> {
+fn points_given(exchanges: [Exchange]) -> List<Text> {
+  exchanges.filter_map(exchange => split_point(try exchange.result).1)
+}
+
+// Runs one client for each list of requests, all at once. Each begins with these points. An
+// exchange has no result if the relay couldn't give one.
+fn run_clients(points: List<Text>, clients: [List<Request>]) -> List<Exchange> {
   timing = concurrency_check.Timing { gaps: [0s, 1ms, 150ms] }
   concurrency_check.merge(tasks.map_index(clients.size, i => {
-    clients[i].map(request => concurrency_check.call_or_unknown(request, timing, sent => {
-      // A simulation may cancel this task, and a scene can't go on once its own client is canceled.
-      reply = tasks.uncanceled(forever, () => call("client-{i}", sent.text()))
-      if reply == "" or reply == "ERROR unavailable\n" { none } else { some(reply) }
-    }))
+    var exchanges = List<Exchange>()
+    for request in clients[i] {
+      next = request.sent_with(points + points_given(exchanges))
+      exchanges.push(concurrency_check.call_or_unknown(next, timing, sent => {
+        // A simulation may cancel this task, and a scene can't go on once its client is canceled.
+        reply = tasks.uncanceled(forever, () => call("client-{i}", sent.text()))
+        if reply == "" or reply == "ERROR unavailable\n" { none } else { some(reply) }
+      }))
+    }
+
+    exchanges
   }))
 }
 
 // Each set of a push is judged by itself, so a crash may keep some and lose the others.
 fn one_set_at_a_time(exchange: Exchange) -> List<Exchange> {
-  :push(offers) = exchange.request else return [exchange]
-  var parts = exchange.split(offers.map(each => Request.push([each])))
+  :push(offers) = exchange.request.request else return [exchange]
+  var parts = exchange.split(offers.map(each => Sent { request: :push([each]) }))
   if exchange.result is some(reply) {
     lines = reply.lines()
     expect lines.size == offers.size
@@ -594,7 +632,7 @@ fn has_sequential_explanation(first: Model, exchanges: [Exchange]) -> Bool {
   violation = concurrency_check.find_violation(
     first,
     exchanges.flat_map(one_set_at_a_time).filter(part => not is_refused_by_disk(part)),
-    (edit plain, exchange) => exchange.result == plain.answer(exchange.request),
+    (edit plain, exchange) => plain.explains(exchange.request, exchange.result else ""),
   )
   violation is none
 }
@@ -609,7 +647,10 @@ test "concurrent pushes and pulls have a sequential explanation" (
   with_relay(() => {
     // A slow disk leaves time for other requests between storing a set and acknowledging it.
     set_disk_fault(:slow(200ms))
-    exchanges = run_clients([first, [:push_one(1, :noon, :ten)] + second, third + [:pull_both]])
+    exchanges = run_clients(
+      ["0"],
+      [first, [:push_one(1, :noon, :ten)] + second, third + [:pull_both, :follow]],
+    )
     expect exchanges.all(is_answered)
     expect has_sequential_explanation(Model {}, exchanges)
   })
@@ -623,29 +664,31 @@ test "pages that race with pushes have a sequential explanation" (
     filled = fill_past_a_page()
     set_disk_fault(:slow(200ms))
     update: Offers = [offer(2, :noon, :ten), offer(1, :noon, :ten, :second)]
-    exchanges = run_clients([first, [:push(update)] + second, [:since(0), :since_1000_plus(0)]])
+    exchanges = run_clients(filled.points, [first, [:push(update)] + second, [:since(0), :follow]])
     expect exchanges.all(is_answered)
     expect exchanges.any(exchange => exchange.result is some(reply) and reply.contains("MORE"))
-    expect has_sequential_explanation(filled, exchanges)
+    expect has_sequential_explanation(filled.plain, exchanges)
   })
 }
 
-// Runs the clients under every kind of fault, and then asks for all the sets after a power failure.
-fn expect_explained_whatever_fails(first: Model, clients: [List<Request>]) {
-  during = simulate(() => run_clients(clients))
+// Runs the clients under every kind of fault. After a power failure, it then asks for all the sets,
+// and hands back each point that they were given.
+fn expect_explained_whatever_fails(first: Expected, clients: [List<Request>]) {
+  during = simulate(() => run_clients(first.points, clients))
 
   wait(1m)
   restart(:power_cut)
-  after = run_clients([[:since(0), :since_1000_plus(0)]])
+  var after = run_clients(["0"], [[:follow, :follow]])
+  for point in points_given(during) { after += run_clients([point], [[:follow]]) }
   expect after.all(is_answered)
-  expect has_sequential_explanation(first, during + after)
+  expect has_sequential_explanation(first.plain, during + after)
 }
 
 test "whatever fails, racing trackers and a station still have a sequential explanation" {
-  with_relay(() => expect_explained_whatever_fails(Model {}, [
+  with_relay(() => expect_explained_whatever_fails(Expected {}, [
     [:push_one(1, :morning, :ten), :push_one(2, :morning, :nine)],
     [:push_one(1, :noon, :nine), :push_one(1, :afternoon, :huge)],
-    [:pull_both, :since(1)],
+    [:pull_both, :follow, :follow],
   ]))
 }
 
@@ -653,7 +696,7 @@ test "whatever fails, so do pushes of several sets, wrong check digits and pages
   with_relay(() => expect_explained_whatever_fails(fill_past_a_page(), [
     [:push([offer(2, :noon, :nine), offer(2, :last, :highest, :first), offer(1, :noon, :ten)])],
     [:push([offer(1, :last, :highest, :second), offer(2, :just_after, :ten)])],
-    [:since(0), :since_1000_plus(0)],
+    [:since(0), :follow],
   ]))
 }
 

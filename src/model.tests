@@ -1,5 +1,5 @@
 // A slow, obvious relay, written from SPEC.md and README.md. It calls none of the real one's code.
-import ./samples { with_check_digit }
+import ./samples { split_point, with_check_digit }
 
 // With so few values, generated requests often name the same satellite, or tie.
 pub type Satellite = Int where 1 <= it <= 2
@@ -69,29 +69,45 @@ pub type Request =
   | push_one(Satellite, Epoch, Number)
   | push(Offers)
   | pull_both
-  | since(Few)
-  | since_1000_plus(Few)  // These points are where a second page begins.
+  | since(Few)   // One of the points that the client has, of which the first is 0.
+  | follow       // The point that it was given last.
+  | since_stray  // A point that it was never given.
 
-pub fn Request.text(self) -> Text {
-  match self {
+// A request, and the point that it hands back if it's a SINCE.
+pub data Sent { request: Request, point: Text = "" }
+
+pub fn Request.sent_with(self, points: [Text]) -> Sent {
+  point = match self {
+    :push_one(_, _, _) | :push(_) | :pull_both => ""
+    :since(i) => points[i % points.size]
+    :follow => points[points.size - 1]
+    :since_stray => "999999"
+  }
+
+  Sent { request: self, point }
+}
+
+pub fn Sent.text(self) -> Text {
+  match @request {
     :push_one(satellite, epoch, number) => "PUSH 1\n{offer(satellite, epoch, number).lines()}"
     :push(offers) => "PUSH {offers.size}\n{offers.map(each => each.lines()).join("")}"
     :pull_both => "PULL 1 2\n"
-    :since(point) => "SINCE {point}\n"
-    :since_1000_plus(extra) => "SINCE {1_000 + extra}\n"
+    :since(_) | :follow | :since_stray => "SINCE {@point}\n"
   }
 }
 
-// Every set that was ever stored, oldest first.
-pub data Model { history: List<Orbit> = [] }
+pub data Model {
+  history: List<Orbit> = [],                           // every set that was stored, oldest first
+  covered: Map<Text, Int> = Map.of_pairs([("0", 0)]),  // how many of them each point comes after
+}
 
-pub fn Model.answer(edit self, request: Request) -> Text {
-  match request {
-    :push_one(satellite, epoch, number) => @push(offer(satellite, epoch, number))
-    :push(offers) => offers.map(each => @push(each)).join("")
-    :pull_both => "{@pull(1)}{@pull(2)}END\n"
-    :since(point) => @since(point)
-    :since_1000_plus(extra) => @since(1_000 + extra)
+// Carries out the request, and returns whether that's a right reply to it.
+pub fn Model.explains(edit self, sent: Sent, reply: Str) -> Bool {
+  match sent.request {
+    :push_one(satellite, epoch, number) => reply == @push(offer(satellite, epoch, number))
+    :push(offers) => reply == offers.map(each => @push(each)).join("")
+    :pull_both => reply == "{@pull(1)}{@pull(2)}END\n"
+    :since(_) | :follow | :since_stray => @explains_page(sent.point, reply)
   }
 }
 
@@ -116,12 +132,22 @@ fn Model.pull(self, satellite: Int) -> Text {
   set.lines()
 }
 
-fn Model.since(self, point: Int) -> Text {
-  if point > @history.size { return "UNKNOWN-POINT\n" }
+// The relay may give any word as a point, so long as one word always means the same.
+fn Model.explains_page(edit self, point: Str, reply: Str) -> Bool {
+  seen = @covered.get(point) else return reply == "UNKNOWN-POINT\n"
   var last_place = Map<Int, Int>()
   for i, set in @history { last_place[set.satellite] = i }
-  changed = last_place.values().filter(i => i >= point).sorted()
+  changed = last_place.values().filter(i => i >= seen).sorted()
 
-  reply = changed.first_items(1_000).map(i => @history[i].lines()).join("")
-  reply + if changed.size > 1_000 { "MORE {changed[999] + 1}\n" } else { "END {@history.size}\n" }
+  sets = changed.first_items(1_000).map(i => @history[i].lines()).join("")
+  (ending, until) = if changed.size > 1_000 {
+    ("MORE", changed[999] + 1)
+  } else {
+    ("END", @history.size)
+  }
+
+  (page, given) = split_point(reply)
+  page == "{sets}{ending}\n"
+    and given is some(word)
+    and @covered.get_or_insert(word, until) == until
 }

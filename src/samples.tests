@@ -21,3 +21,11 @@ pub fn Sample.lines(self) -> Text { "{@line_1()}\n{@line_2()}\n" }
 pub fn push_request(sets: [Sample]) -> Text {
   "PUSH {sets.size}\n{sets.map(set => set.lines()).join("")}"
 }
+
+// A reply without the point at its end, and that point. A station only ever hands a point back.
+pub fn split_point(reply: Str) -> (Text, Text?) {
+  last_line = reply.lines().last() else ""
+  ["END" | "MORE", point] = last_line.split(' ').list() else return (reply, none)
+  expect 1 <= point.size <= 64 and point.bytes.all(byte => byte is '!'..='~')
+  (reply.trim_suffix(" {point}\n") + "\n", point)
+}

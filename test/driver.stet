@@ -59,6 +59,24 @@ pub fn exchange(port: net.Port, requests: [Text]) -> List<Text> {
 
 pub fn ask(port: net.Port, request: Text) -> Text { exchange(port, [request])[0] }
 
+// A reply to SINCE.
+pub data Page { sets: Text, has_more: Bool, point: Text }
+
+pub fn page_since(port: net.Port, point: Str) -> Page {
+  reply = ask(port, "SINCE {point}\n")
+  last_line = reply.lines().last() else panic("no reply")
+  [ending, next] = last_line.words().list() else panic("the reply ended with {last_line}")
+  check(ending == "END" or ending == "MORE", "a page ends with END or MORE")
+  Page { sets: reply.trim_suffix("{last_line}\n"), has_more: ending == "MORE", point: next }
+}
+
+// Follows SINCE from 0 to the end.
+pub fn latest_point(port: net.Port) -> Text {
+  var page = page_since(port, "0")
+  while page.has_more { page = page_since(port, page.point) }
+  page.point
+}
+
 // Pushes new satellites until one is refused. Returns those that were stored.
 pub fn fill_until_refused(port: net.Port, line_size: Size) -> List<Int> {
   var stored = List<Int>()

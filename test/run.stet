@@ -6,7 +6,7 @@ import exec
 import net
 import settings
 import ./driver {
-  ask, check, exchange, for_a_thousand, relay_command, set, sets_per_push, start_relay,
+  ask, check, exchange, for_a_thousand, page_since, relay_command, set, sets_per_push, start_relay,
 }
 
 const tracker_count = 100
@@ -31,19 +31,18 @@ fn freshest(satellite: Int) -> Text {
 }
 
 fn check_every_set(port: net.Port) {
-  var seen = Set<Int>(), point = 0
+  var seen = Set<Int>(), point = "0"
   loop {
-    reply = ask(port, "SINCE {point}\n")
-    lines = reply.lines()
-    for at in 0..lines.size - 1 by 2 {
+    page = page_since(port, point)
+    lines = page.sets.lines()
+    for at in 0..lines.size by 2 {
       satellite = lines[at].words().get(1)?.to_int() else panic("no satellite in {lines[at]}")
       check("{lines[at]}\n{lines[at + 1]}\n" == freshest(satellite), "each set is the freshest")
       check(seen.add(satellite), "no set comes twice")
     }
 
-    ending = lines.last() else panic("no reply")
-    if ending == "END {satellite_count + 1}" { break }
-    point = ending.strip_prefix("MORE ")?.to_int() else panic("the reply ended with {ending}")
+    if not page.has_more { break }
+    point = page.point
   }
 
   check(seen.size == satellite_count, "no set is missing")

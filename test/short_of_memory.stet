@@ -4,7 +4,10 @@ import exec
 import net
 import settings
 import tasks
-import ./driver { ask, check, fill_until_refused, for_a_thousand, set, sets_per_push, start_relay }
+import ./driver {
+  ask, check, fill_until_refused, for_a_thousand, latest_point, page_since, set, sets_per_push,
+  start_relay,
+}
 
 // Half of the limit is for connections, at 2 MB each.
 const small_memory = exec.EnvVar { name: "STET_MEMORY", value: "32M" }
@@ -49,6 +52,7 @@ fn check_too_many_clients(port: net.Port) {
 fn check_too_many_satellites(port: net.Port) {
   stored = fill_until_refused(port, 0)
   check(stored.size == 32 * 1_024 / 3, "a satellite is taken for each 3 KB of the limit")
+  before_updates = latest_point(port)
 
   for satellites in stored.chunks(sets_per_push) {
     longest_sets = satellites.map(each => set(each, 2)).join("")
@@ -64,10 +68,8 @@ fn check_too_many_satellites(port: net.Port) {
     ask(port, "PULL{for_a_thousand(1, each => " {each}")}\n") == "{updates}END\n",
     "there's room for the largest pull",
   )
-  check(
-    ask(port, "SINCE {stored.size}\n") == "{updates}MORE {stored.size + sets_per_push}\n",
-    "there's room for the largest page, and no refused set was counted as a change",
-  )
+  page = page_since(port, before_updates)
+  check(page.sets == updates and page.has_more, "there's room for the largest page")
 }
 
 fn main() {

@@ -524,6 +524,90 @@ test "after a power failure, damage can lose most of the last push, whose points
   })
 }
 
+// ## Points, after sets have been lost
+
+const data_files: List<Text> = ["sets.0", "sets.1", "sets.end", "sets.torn", "has-sets"]
+
+// What's in each of those files, if it's there.
+type Backup = List<List<u8>?>
+
+fn back_up() -> Backup {
+  data_files.map(name => scenarios.read_file_bytes("data/{name}"))
+}
+
+fn empty_the_folder() {
+  for name in data_files {
+    if scenarios.read_file_bytes("data/{name}") is not none { scenarios.remove_file("data/{name}") }
+  }
+}
+
+fn restore(backup: Backup) {
+  empty_the_folder()
+  for i, file in backup {
+    if file is some(contents) { scenarios.write_file("data/{data_files[i]}", contents) }
+  }
+}
+
+fn first_sets(satellites: [Int]) -> List<Sample> { satellites.map(each => sample(each, 1, 1)) }
+
+test "after a backup is restored, a point from before it works and a later one is unknown" {
+  with_relay(() => {
+    push_one_by_one(first_sets([1]))
+    earlier = point_after("0")
+    send_sigterm()
+    backup = back_up()
+    start([])
+    push_one_by_one(first_sets([2, 3]))
+    later = point_after(earlier)
+
+    send_sigterm()
+    restore(backup)
+    start([])
+    expect since(later) == "UNKNOWN-POINT\n"
+    push_one_by_one(first_sets([4, 5, 6]))
+    expect since(later) == "UNKNOWN-POINT\n"
+    restart(each(Stop.all))
+    expect since(later) == "UNKNOWN-POINT\n"
+    expect since(earlier) == "{lines_of(first_sets([4, 5, 6]))}END\n"
+    expect since("0") == "{lines_of(first_sets([1, 4, 5, 6]))}END\n"
+  })
+}
+
+test "a point is unknown once the log has lost its end, and to a relay with the same sets" {
+  with_relay(() => {
+    push_one_by_one(first_sets([1]))
+    _ = push(first_sets([2, 3]))
+    point = point_after("0")
+    kill()
+    cut_before_record_of(sample(3, 1, 1))
+    before = checkpoint()
+    start([])
+    expect not before.was_logged("sets.torn")
+    push_one_by_one(first_sets([4, 5]))
+    expect since(point) == "UNKNOWN-POINT\n"
+    expect since("0") == "{lines_of(first_sets([1, 2, 4, 5]))}END\n"
+
+    send_sigterm()
+    start(["--listen", "127.0.0.1:8090", "--data", "other"])
+    push_one_by_one(first_sets([1, 2, 3, 4, 5]))
+    expect since(point) == "UNKNOWN-POINT\n"
+  })
+}
+
+// Each record of the log begins and ends with a line break.
+fn cut_before_record_of(set: Sample) {
+  expect scenarios.count_files_containing(set.line_1()) == 1
+  for path in ["data/sets.0", "data/sets.1"] {
+    saved = scenarios.read_file_bytes(path) else continue
+    var end = saved.find_bytes(set.line_1()) else continue
+    while not (saved[end - 1] == '\n' and saved[end] == '\n' and saved[end + 1].is_digit()) {
+      end -= 1
+    }
+
+    scenarios.write_file(path, saved[..end])
+  }
+}
+
 // ## Against a model
 
 type Step = ask(Request) | stop(Stop)

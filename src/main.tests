@@ -2,7 +2,7 @@
 import concurrency_check
 import tasks
 import server/scenarios {
-  checkpoint, kill, power_loss, send_sigterm, set_disk_fault, start, wait, write_bytes,
+  checkpoint, kill, move_clock, power_loss, send_sigterm, set_disk_fault, start, wait, write_bytes,
 }
 import ./model { Model, offer, Offers, Orbit, Request, Sent }
 import ./samples { push_request, Sample, sample, split_point, with_check_digit }
@@ -606,6 +606,64 @@ fn cut_before_record_of(set: Sample) {
 
     scenarios.write_file(path, saved[..end])
   }
+}
+
+// A copy that's made while the relay runs is what a log comes to when a crash loses its end.
+type Event =
+  | pushed(model.Satellite)
+  | restarted(Stop)
+  | checkpointed
+  | copied(while_running: Bool)
+  | restored
+  | emptied
+
+type Events = List<Event> where it.size <= 10
+
+// The event that stored a set tells it from the same set pushed again after a loss.
+data Stored { event: Int, set: Sample }
+
+// What a station has to be told, if it was given its point when the relay had stored `seen`.
+fn due_to_station(seen: [Stored], history: [Stored]) -> Text {
+  if history.first_items(seen.size) != seen { return "UNKNOWN-POINT\n" }
+  later = history[seen.size..].map(each => each.set)
+  freshest = later.filter(set => later.last_where(each => each.satellite == set.satellite) == set)
+  "{lines_of(freshest)}END\n"
+}
+
+test "a point is unknown exactly when a change up to it is lost, and otherwise misses nothing" (
+  events: (Events, Events),
+) {
+  with_relay(() => {
+    var history = List<Stored>(), stations = List<(Text, List<Stored>)>()
+    var backup = back_up(), backed_up = List<Stored>()
+    for i, event in events.0 + [:pushed(1), :restored] + events.1 + [:pushed(2)] {
+      match event {
+        :pushed(satellite) => {
+          set = sample(satellite, history.size + 1, history.size + 1)
+          push_one_by_one([set])
+          history.push(Stored { event: i, set })
+        }
+        :restarted(how) => restart(how)
+        :checkpointed => wait(2h, jumps: 4)
+        :copied(while_running) => {
+          if not while_running { send_sigterm() }
+          backup = back_up()
+          backed_up = history
+          if not while_running { start([]) }
+        }
+        :restored | :emptied => {
+          send_sigterm()
+          if event is :restored { restore(backup) } else { empty_the_folder() }
+          history = if event is :restored { backed_up } else { [] }
+          move_clock(-1h)
+          start([])
+        }
+      }
+
+      stations.push_unique((point_after("0"), history))
+      for (point, seen) in stations { expect since(point) == due_to_station(seen, history) }
+    }
+  })
 }
 
 // ## Against a model

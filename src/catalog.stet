@@ -6,26 +6,26 @@ import ./element_set { ElementSet, Satellite }
 pub type Stale = epoch | number | both
 
 // A place in the catalog's history, which is the number of sets that had been stored by then.
-pub type Point = Int where it >= 0
+pub type Position = Int where it >= 0
 
-// A set, and the point that storing it brought the catalog to. The set is shared, so that a
+// A set, and the position that storing it brought the catalog to. The set is shared, so that a
 // checkpoint can hold every change without copying the lines.
-pub data Change { point: Point, set: Frozen<ElementSet> }
+pub data Change { position: Position, set: Frozen<ElementSet> }
 
 pub type Catalog {
   pub readonly held: Map<Satellite, Change> = Map(),
-  pub readonly latest: Point = 0,
-  by_point: sorted.SortedMap<Int, Satellite> = sorted.SortedMap.new(),
+  pub readonly latest: Position = 0,
+  by_position: sorted.SortedMap<Int, Satellite> = sorted.SortedMap.new(),
 }
   // A station is never given another satellite's orbit.
   claim every satellite, change in @held { change.set.satellite == satellite }
-  claim every _, change in @held { 0 < change.point <= @latest }
-  // So a checkpoint of the held sets is enough to bring back the latest point.
-  claim @latest == 0 or @by_point.has(@latest)
+  claim every _, change in @held { 0 < change.position <= @latest }
+  // So a checkpoint of the held sets is enough to bring back the latest position.
+  claim @latest == 0 or @by_position.has(@latest)
   // The index lists exactly the sets that are held.
-  claim @by_point.is_valid()
-  claim every satellite, change in @held { @by_point.get(change.point) == satellite }
-  claim every entry in @by_point.entries() { @held.get(entry.value)?.point == entry.key }
+  claim @by_position.is_valid()
+  claim every satellite, change in @held { @by_position.get(change.position) == satellite }
+  claim every entry in @by_position.entries() { @held.get(entry.value)?.position == entry.key }
   // No satellite is ever dropped, or moved back to an older orbit.
   claim every method {
     every satellite: Satellite {
@@ -40,14 +40,14 @@ pub fn Catalog.new() -> Catalog { Catalog {} }
 
 // Whether this is the earlier catalog with that change stored in it, and nothing else different.
 pub spec fn Catalog.is_after(self, earlier: Catalog, change: Change) -> Bool {
-  @latest == change.point and every satellite: Satellite {
+  @latest == change.position and every satellite: Satellite {
     @held.get(satellite)
       == if satellite == change.set.satellite { some(change) } else { earlier.held.get(satellite) }
   }
 }
 
 pub spec fn Catalog.may_store(self, change: Change) -> Bool {
-  change.point > @latest and @staleness(change.set) is none
+  change.position > @latest and @staleness(change.set) is none
 }
 
 pub fn Catalog.freshest(self, satellite: Satellite) -> read ElementSet? {
@@ -78,38 +78,38 @@ pub fn Catalog.store(edit self, take change: Change) {
   proved require @staleness(change.set) is none
 
   // So the set comes after every point that a station has been given.
-  proved require change.point > @latest
+  proved require change.position > @latest
 
   claim @is_after(old self, old change)
 
-  (satellite, point) = (change.set.satellite, change.point)
-  if @held.put(satellite, change) is some(replaced) { _ = @by_point.remove(replaced.point) }
-  _ = @by_point.put(point, satellite)
-  @latest = point
+  (satellite, position) = (change.set.satellite, change.position)
+  if @held.put(satellite, change) is some(replaced) { _ = @by_position.remove(replaced.position) }
+  _ = @by_position.put(position, satellite)
+  @latest = position
 }
 
-// The sets that changed after one point and up to `until`, which is where to ask from next.
-pub data Page { changes: List<Change>, until: Point, has_more: Bool }
+// The sets that changed after one position and up to `until`, which is where to ask from next.
+pub data Page { changes: List<Change>, until: Position, has_more: Bool }
 
 pub type PageSize = Int where it > 0
 
 pub spec fn is_oldest_first(changes: [Change]) -> Bool {
   every i in 0..changes.size {
-    every j in 0..i { changes[j].point < changes[i].point }
+    every j in 0..i { changes[j].position < changes[i].position }
   }
 }
 
 // Lists the oldest changes first. A set that has been replaced isn't listed.
-pub fn Catalog.changes_after(self, since: Point, max_changes: PageSize) -> Page {
+pub fn Catalog.changes_after(self, since: Position, max_changes: PageSize) -> Page {
   // A station that goes on from `until` misses nothing.
   claim every _, change in @held {
-    if since < change.point <= result.until { result.changes.has(change) }
+    if since < change.position <= result.until { result.changes.has(change) }
   }
 
   claim if result.has_more { since < result.until < @latest } else { result.until == @latest }
   claim if result.has_more { result.changes.size == max_changes }
   claim every change in result.changes {
-    change.point > since and @held.get(change.set.satellite) == change
+    change.position > since and @held.get(change.set.satellite) == change
   }
 
   claim result.changes.size <= max_changes
@@ -122,29 +122,31 @@ pub fn Catalog.changes_after(self, since: Point, max_changes: PageSize) -> Page 
     }
   }
 
-  claim every change in result.changes { change.point <= result.until }
+  claim every change in result.changes { change.position <= result.until }
 
   var changes = List<Change>(), until = since
-  for entry in @by_point.iter().greater_than(since) {
+  for entry in @by_position.iter().greater_than(since) {
     // The entries that are left are those of the held sets after `until`, in order.
     invariant _rest.is_valid() and not _rest.is_reversed() and sorted.is_ascending(_rest.entries())
     invariant every left in _rest.entries() {
-      until < left.key and @held.get(left.value)?.point == left.key
+      until < left.key and @held.get(left.value)?.position == left.key
     }
 
     invariant every _, held in @held {
-      if held.point > until {
-        any left in _rest.entries() { left.key == held.point and left.value == held.set.satellite }
+      if held.position > until {
+        any left in _rest.entries() {
+          left.key == held.position and left.value == held.set.satellite
+        }
       }
     }
 
     // The page so far has exactly the held sets up to `until`, in order.
     invariant every _, held in @held {
-      if since < held.point <= until { changes.has(held) }
+      if since < held.position <= until { changes.has(held) }
     }
 
     invariant every listed in changes {
-      since < listed.point <= until and @held.get(listed.set.satellite) == listed
+      since < listed.position <= until and @held.get(listed.set.satellite) == listed
     }
 
     invariant is_oldest_first(changes) and changes.size <= max_changes
@@ -153,18 +155,18 @@ pub fn Catalog.changes_after(self, since: Point, max_changes: PageSize) -> Page 
     if changes.size == max_changes { return Page { changes, until, has_more: true } }
     change = @held.get(entry.value) else panic("the index lists only sets that are held")
     changes.push(change)
-    until = change.point
+    until = change.position
   }
 
   Page { changes, until: @latest, has_more: false }
 }
 
-// Every set that's held, oldest first. No set is ever removed, so the last has the latest point.
+// Every set that's held, oldest first. No set is ever removed, so the last has the latest position.
 pub fn Catalog.snapshot(self) -> List<Change> {
   claim every _, change in @held { result.has(change) }
   claim every change in result { @held.get(change.set.satellite) == change }
   claim is_oldest_first(result)
-  claim (result.last()?.point else 0) == @latest
+  claim (result.last()?.position else 0) == @latest
 
   page = @changes_after(0, Int.max_value())
   take page.changes

@@ -11,29 +11,29 @@ fn Sample.parsed(self) -> ElementSet {
 test "a station that asks for changes between pushes ends up with the catalog's sets" (
   steps: List<Step>,
 ) {
-  var catalog = Catalog.new(), station = Map<Satellite, ElementSet>(), point: Point = 0
+  var catalog = Catalog.new(), station = Map<Satellite, ElementSet>(), position: Position = 0
   for step in steps + [:ask(4)] {
     match step {
       :push(satellite, day, number) => {
         set = sample(satellite, day, number).parsed()
         if catalog.staleness(set) is none {
-          catalog.store(Change { point: catalog.latest + 1, set: Frozen.of(set) })
+          catalog.store(Change { position: catalog.latest + 1, set: Frozen.of(set) })
         }
       }
       :ask(max_changes) => {
-        page = catalog.changes_after(point, max_changes)
+        page = catalog.changes_after(position, max_changes)
         expect page.changes.size <= max_changes
         for change in page.changes {
           set = change.set.value
           expect station.put(set.satellite, set) != set  // No set comes twice.
         }
 
-        point = page.until
+        position = page.until
       }
     }
   }
 
-  expect point == catalog.latest
+  expect position == catalog.latest
   for satellite in 1..=4 { expect station.get(satellite) == catalog.freshest(satellite) }
 }
 
@@ -69,7 +69,7 @@ test "an epoch advances exactly when a UTC clock shows it later" (
 ) {
   (held, offered) = (each(Second.all), each(Second.all))
   var catalog = Catalog.new()
-  catalog.store(Change { point: 1, set: Frozen.of(set_at(held, micros.0, written_in.0, 1)) })
+  catalog.store(Change { position: 1, set: Frozen.of(set_at(held, micros.0, written_in.0, 1)) })
 
   is_later = (Int(offered), micros.1) > (Int(held), micros.0)
   staleness = catalog.staleness(set_at(offered, micros.1, written_in.1, 2))

@@ -1,5 +1,5 @@
 // The words of requests and replies, which README.md describes.
-import ./catalog { Page, Point }
+import ./catalog { Page, Position }
 import ./element_set { ElementSet, Satellite }
 import ./relay { Refusal }
 
@@ -9,7 +9,7 @@ pub const max_sets = 1_000
 pub type SetCount = Int where 1 <= it <= max_sets
 
 // The first line of a request. A push goes on with two lines for each set.
-pub type Request = push(SetCount) | pull(List<Satellite>) | since(Point)
+pub type Request = push(SetCount) | pull(List<Satellite>) | since(Position)
 
 pub fn parse_request(line: Str) -> Request? {
   // A request is carried out for the numbers that the client wrote.
@@ -30,7 +30,7 @@ pub fn parse_request(line: Str) -> Request? {
   match words {
     ["PUSH", count] => :push(try SetCount.of(try count.parse_digits(10)))
     ["PULL", _, ..] => :pull(try parse_satellites(words[1..]))
-    ["SINCE", point] => :since(try Point.of(try point.parse_digits(10)))
+    ["SINCE", point] => :since(try Position.of(try point.parse_digits(10)))
     else => none
   }
 }

@@ -1,16 +1,18 @@
 // What the log holds: one record for each set that was stored. A checkpoint is the same records,
 // without those that have been replaced, so both are replayed in the same way.
 import bytes { Bytes }
-import ./catalog { Catalog, Change, Point }
+import ./catalog { Catalog, Change, Position }
 import ./element_set { Satellite }
 
 // The lines are parsed again when they're read, so `element_set.parse` has to go on accepting
 // whatever it has accepted before.
-data Record is Bytes { point: Point, line_1: Text, line_2: Text }
+data Record { position: Position, line_1: Text, line_2: Text }
+
+Record is Bytes { position as "point" }
 
 pub spec fn is_record_of(saved: [u8], change: Change) -> Bool {
   bytes.spells(saved, Record {
-    point: change.point,
+    position: change.position,
     line_1: change.set.line_1,
     line_2: change.set.line_2,
   })
@@ -19,7 +21,11 @@ pub spec fn is_record_of(saved: [u8], change: Change) -> Bool {
 pub fn encode(change: Change) -> List<u8> {
   claim is_record_of(result, change)
 
-  bytes.encode(Record { point: change.point, line_1: change.set.line_1, line_2: change.set.line_2 })
+  bytes.encode(Record {
+    position: change.position,
+    line_1: change.set.line_1,
+    line_2: change.set.line_2,
+  })
 }
 
 pub fn decode(saved: [u8]) -> Change? {
@@ -30,7 +36,7 @@ pub fn decode(saved: [u8]) -> Change? {
 
   record = try bytes.try_decode<Record>(saved)
   set = element_set.parse(record.line_1, record.line_2) catch _ { return none }
-  Change { point: record.point, set: Frozen.of(set) }
+  Change { position: record.position, set: Frozen.of(set) }
 }
 
 // Returns false for a record that the relay can't have written next, which means that the log is
@@ -46,7 +52,7 @@ pub fn replay(edit catalog: Catalog, saved: [u8]) -> Bool {
   claim result or identical(catalog, old catalog)
 
   change = decode(saved) else return false
-  if change.point <= catalog.latest or catalog.staleness(change.set) is not none { return false }
+  if change.position <= catalog.latest or catalog.staleness(change.set) is not none { return false }
   catalog.store(change)
   true
 }
@@ -60,7 +66,7 @@ pub fn restart_brings_back_the_same_sets(take running: Catalog, later: [Change])
   var restarted = Catalog.new()
   checkpoint = running.snapshot()
   for at, change in checkpoint {
-    invariant restarted.latest == if at == 0 { 0 } else { checkpoint[at - 1].point }
+    invariant restarted.latest == if at == 0 { 0 } else { checkpoint[at - 1].position }
     invariant every i in 0..at {
       restarted.held.get(checkpoint[i].set.satellite) == checkpoint[i]
     }
@@ -76,7 +82,7 @@ pub fn restart_brings_back_the_same_sets(take running: Catalog, later: [Change])
       restarted.held.get(satellite) == running.held.get(satellite)
     }
 
-    if change.point <= running.latest or running.staleness(change.set) is not none { continue }
+    if change.position <= running.latest or running.staleness(change.set) is not none { continue }
     running.store(change)
     if not replay(edit restarted, encode(change)) { return false }
   }

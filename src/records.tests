@@ -2,8 +2,8 @@ import ./samples { Sample, sample }
 
 type Few = Int where 1 <= it <= 4
 
-fn record(point: Point, set: Sample) -> List<u8> {
-  bytes.encode(Record { point, line_1: set.line_1(), line_2: set.line_2() })
+fn record(position: Position, set: Sample) -> List<u8> {
+  bytes.encode(Record { position, line_1: set.line_1(), line_2: set.line_2() })
 }
 
 fn rebuilt_from_checkpoint(catalog: Catalog) -> Catalog {
@@ -12,7 +12,7 @@ fn rebuilt_from_checkpoint(catalog: Catalog) -> Catalog {
   rebuilt
 }
 
-test "a checkpoint rebuilds the same sets, at the same points" (sets: List<(Few, Few, Few)>) {
+test "a checkpoint rebuilds the same sets, at the same positions" (sets: List<(Few, Few, Few)>) {
   var catalog = Catalog.new()
   for (satellite, day, number) in sets {
     _ = replay(edit catalog, record(catalog.latest + 1, sample(satellite, day, number)))
@@ -36,7 +36,7 @@ test "a record that breaks a rule isn't replayed" {
   expect replay(edit catalog, record(7, sample(5, 2, 2)))
 
   next = sample(5, 3, 3)
-  wrong_digit = Record { point: 8, line_1: next.line_1(), line_2: "2 5 x 0" }
+  wrong_digit = Record { position: 8, line_1: next.line_1(), line_2: "2 5 x 0" }
   expect not replay(edit catalog, bytes.encode(wrong_digit))
   expect not replay(edit catalog, record(7, next))
   expect not replay(edit catalog, record(8, sample(5, 2, 3)))

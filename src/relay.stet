@@ -2,7 +2,7 @@
 // What a method returns may not be on disk yet, so pass any reply through `once_saved`.
 import logging
 import server/wal
-import ./catalog { Catalog, Change, Page, PageSize, Point, Stale }
+import ./catalog { Catalog, Change, Page, PageSize, Position, Stale }
 import ./element_set { ElementSet, Field, Satellite }
 import ./records
 
@@ -83,8 +83,8 @@ pub fn State.push(edit self, take set: ElementSet) -> Refusal? {
   if @catalog.staleness(set) is some(stale) { return :stale(stale) }
   if not @has_room_for(set.satellite) { return :no_room }
 
-  point = @catalog.latest.checked_add(1) else panic("2^63 sets have been stored")
-  change = Change { point, set: Frozen.of(set) }
+  position = @catalog.latest.checked_add(1) else panic("2^63 sets have been stored")
+  change = Change { position, set: Frozen.of(set) }
   _ = wal.write(records.encode(change)) catch reason {
     logging.error("can't save a set", [("reason", "{reason}")])
     return :not_saved
@@ -116,7 +116,7 @@ pub fn State.pull(self, satellites: [Satellite]) -> List<ElementSet?> {
 
 // Returns none for a point that the catalog hasn't reached. It came from some other catalog, so
 // the sets before it can't be taken as seen.
-pub fn State.changes_after(self, since: Point, max_changes: PageSize) -> Page? {
+pub fn State.changes_after(self, since: Position, max_changes: PageSize) -> Page? {
   claim (result is none) == (since > @catalog.latest)
   claim if result is some(page) { page == @catalog.changes_after(since, max_changes) }
 

@@ -12,9 +12,17 @@ pub type Position = Int where it >= 0
 // checkpoint can hold every change without copying the lines.
 pub data Change { position: Position, set: Frozen<ElementSet> }
 
+// Drawn at random each time that the relay starts.
+pub type RunId = Int where it >= 0
+
+// One run of the relay, whose sets are those from `first` until the next run's. A run never goes
+// back, so its id and a position stand for just one history, however the log is cut or copied.
+pub data Run { id: RunId, first: Position }
+
 pub type Catalog {
   pub readonly held: Map<Satellite, Change> = Map(),
   pub readonly latest: Position = 0,
+  pub readonly runs: List<Run> = [],  // oldest first
   by_position: sorted.SortedMap<Int, Satellite> = sorted.SortedMap.new(),
 }
   // A station is never given another satellite's orbit.
@@ -40,10 +48,15 @@ pub fn Catalog.new() -> Catalog { Catalog {} }
 
 // Whether this is the earlier catalog with that change stored in it, and nothing else different.
 pub spec fn Catalog.is_after(self, earlier: Catalog, change: Change) -> Bool {
-  @latest == change.position and every satellite: Satellite {
+  @latest == change.position and @runs == earlier.runs and every satellite: Satellite {
     @held.get(satellite)
       == if satellite == change.set.satellite { some(change) } else { earlier.held.get(satellite) }
   }
+}
+
+// The same, for a run.
+pub spec fn Catalog.has_begun(self, earlier: Catalog, run: Run) -> Bool {
+  @runs == earlier.runs + [run] and identical(@held, earlier.held) and @latest == earlier.latest
 }
 
 pub spec fn Catalog.may_store(self, change: Change) -> Bool {
@@ -86,6 +99,17 @@ pub fn Catalog.store(edit self, take change: Change) {
   if @held.put(satellite, change) is some(replaced) { _ = @by_position.remove(replaced.position) }
   _ = @by_position.put(position, satellite)
   @latest = position
+}
+
+pub fn Catalog.begin(edit self, run: Run) {
+  claim @has_begun(old self, run)
+
+  @runs.push(run)
+}
+
+// Returns none for sets that were saved before runs were.
+pub fn Catalog.run_at(self, position: Int) -> RunId? {
+  @runs.last_where(run => run.first <= position)?.id
 }
 
 // The sets that changed after one position and up to `until`, which is where to ask from next.
@@ -161,13 +185,17 @@ pub fn Catalog.changes_after(self, since: Position, max_changes: PageSize) -> Pa
   Page { changes, until: @latest, has_more: false }
 }
 
-// Every set that's held, oldest first. No set is ever removed, so the last has the latest position.
-pub fn Catalog.snapshot(self) -> List<Change> {
-  claim every _, change in @held { result.has(change) }
-  claim every change in result { @held.get(change.set.satellite) == change }
-  claim is_oldest_first(result)
-  claim (result.last()?.position else 0) == @latest
+pub data Snapshot { runs: List<Run>, changes: List<Change> }
+
+// Every run and every set that's held, oldest first. No set is ever removed, so the last has the
+// latest position.
+pub fn Catalog.snapshot(self) -> Snapshot {
+  claim result.runs == @runs
+  claim every _, change in @held { result.changes.has(change) }
+  claim every change in result.changes { @held.get(change.set.satellite) == change }
+  claim is_oldest_first(result.changes)
+  claim (result.changes.last()?.position else 0) == @latest
 
   page = @changes_after(0, Int.max_value())
-  take page.changes
+  Snapshot { runs: @runs, changes: take page.changes }
 }

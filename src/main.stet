@@ -4,6 +4,7 @@
 must only panic explicitly
 
 import cli
+import clock
 import net
 import runtime
 import system
@@ -58,7 +59,7 @@ fn main() {
   var log = wal.open(data.path(), "sets", saved => records.replay(edit catalog, saved))
   max_satellites = relay.satellites_that_fit(runtime.read(:memory_limit))
   with wal.Wal = edit log {
-    with Relay = relay.State.new(catalog, max_satellites) {
+    with Relay = relay.State.new(catalog, max_satellites, clock.random_id(Int.max_value())) {
       has_listened = tasks.cancel_when(() => serve(address), relay.run_log)
       if not has_listened { tasks.quit(1) }
       if Relay.has_sets() { data_folder.mark_as_having_sets(data.path()) }

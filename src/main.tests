@@ -666,6 +666,33 @@ test "a point is unknown exactly when a change up to it is lost, and otherwise m
   })
 }
 
+// ## Data from before runs were saved
+
+// An earlier build stored satellites 1, 2 and 3 here. The zeros at the log's end have been cut off.
+const three_old_sets = embed "old_data/three_sets/"
+
+fn start_on(folder: [(Str, [u8])]) {
+  send_sigterm()
+  empty_the_folder()
+  for (name, contents) in folder { scenarios.write_file("data/{name}", contents) }
+  start([])
+}
+
+test "old data opens with its sets in the same order, and goes on from them" {
+  with_relay(() => {
+    start_on(three_old_sets)
+    expect since("0") == "{lines_of(first_sets([1, 2, 3]))}END\n"
+    point = point_after("0")
+    if each(false, true) { restart(:power_cut) }
+    push_one_by_one([sample(2, 2, 2)])
+    if each(false, true) { wait(2h) }
+
+    restart(each(Stop.all))
+    expect since(point) == "{sample(2, 2, 2).lines()}END\n"
+    expect since("0") == "{lines_of(first_sets([1, 3]))}{sample(2, 2, 2).lines()}END\n"
+  })
+}
+
 // ## Against a model
 
 type Step = ask(Request) | stop(Stop)

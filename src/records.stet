@@ -1,71 +1,115 @@
-// What the log holds: one record for each set that was stored. A checkpoint is the same records,
-// without those that have been replaced, so both are replayed in the same way.
+// What the log holds: one record for each set that was stored, and one for each run before the
+// first of its sets. A checkpoint is the same records, without the sets that have been replaced, so
+// both are replayed in the same way.
 import bytes { Bytes }
-import ./catalog { Catalog, Change, Position }
+import ./catalog { Catalog, Change, Position, Run, RunId, Snapshot }
 import ./element_set { Satellite }
 
 // The lines are parsed again when they're read, so `element_set.parse` has to go on accepting
 // whatever it has accepted before.
-data Record { position: Position, line_1: Text, line_2: Text }
+type Event = stored(line_1: Text, line_2: Text) | began(RunId)
 
-Record is Bytes { position as "point" }
+data Record { position: Position, event: Event }
 
-pub spec fn is_record_of(saved: [u8], change: Change) -> Bool {
-  bytes.spells(saved, Record {
-    position: change.position,
-    line_1: change.set.line_1,
-    line_2: change.set.line_2,
-  })
+Record is Bytes {
+  is_saved = true
+  version = 2
+
+  fn upgrade(take old: RecordV1) -> Record {
+    Record { position: old.position, event: :stored(old.line_1, old.line_2) }
+  }
 }
 
-pub fn encode(change: Change) -> List<u8> {
-  claim is_record_of(result, change)
+// From before runs were saved.
+data RecordV1 { position: Position, line_1: Text, line_2: Text }
 
-  bytes.encode(Record {
-    position: change.position,
-    line_1: change.set.line_1,
-    line_2: change.set.line_2,
-  })
+RecordV1 is Bytes { position as "point" }
+
+// What a record says.
+pub type Entry = change(Change) | run(Run)
+
+fn record_for(entry: Entry) -> Record {
+  match entry {
+    :change(change) => Record {
+      position: change.position,
+      event: :stored(change.set.line_1, change.set.line_2),
+    }
+    :run(run) => Record { position: run.first, event: :began(run.id) }
+  }
 }
 
-pub fn decode(saved: [u8]) -> Change? {
+pub spec fn is_record_of(saved: [u8], entry: Entry) -> Bool {
+  bytes.spells(saved, record_for(entry))
+}
+
+pub fn encode(entry: Entry) -> List<u8> {
+  claim is_record_of(result, entry)
+
+  bytes.encode(record_for(entry))
+}
+
+pub fn decode(saved: [u8]) -> Entry? {
   // Whatever was stored is read back as it was.
-  claim every change: Change {
-    if is_record_of(saved, change) { result == change }
+  claim every entry: Entry {
+    if is_record_of(saved, entry) { result == entry }
   }
 
-  record = try bytes.try_decode<Record>(saved)
-  set = element_set.parse(record.line_1, record.line_2) catch _ { return none }
-  Change { position: record.position, set: Frozen.of(set) }
+  Record { position, event } = try bytes.try_decode<Record>(saved)
+  match event {
+    :stored(line_1, line_2) => {
+      set = element_set.parse(line_1, line_2) catch _ { return none }
+      :change(Change { position, set: Frozen.of(set) })
+    }
+    :began(id) => :run(Run { id, first: position })
+  }
 }
 
 // Returns false for a record that the relay can't have written next, which means that the log is
 // damaged.
 pub fn replay(edit catalog: Catalog, saved: [u8]) -> Bool {
   claim every change: Change {
-    if is_record_of(saved, change) {
+    if is_record_of(saved, :change(change)) {
       result == (old catalog).may_store(change)
         and (not result or catalog.is_after(old catalog, change))
     }
   }
 
+  claim every run: Run {
+    if is_record_of(saved, :run(run)) { result and catalog.has_begun(old catalog, run) }
+  }
+
   claim result or identical(catalog, old catalog)
 
-  change = decode(saved) else return false
-  if change.position <= catalog.latest or catalog.staleness(change.set) is not none { return false }
-  catalog.store(change)
+  match take (decode(saved) else return false) {
+    :change(change) => {
+      if change.position <= catalog.latest or catalog.staleness(change.set) is not none {
+        return false
+      }
+
+      catalog.store(change)
+    }
+    :run(run) => catalog.begin(run)
+  }
+
   true
 }
 
-// Nothing calls this, but its claim is proved for every catalog and every list of later changes.
-// The log holds a checkpoint and then a record of each change that was stored since, and a restart
+// Nothing calls this, but its claim is proved for every catalog and every list of later entries.
+// The log holds a checkpoint and then a record of each entry since, and a restart
 // replays those into a new catalog.
-pub fn restart_brings_back_the_same_sets(take running: Catalog, later: [Change]) -> Bool {
+pub fn restart_brings_back_the_same_sets(take running: Catalog, later: [Entry]) -> Bool {
   claim result
 
   var restarted = Catalog.new()
-  checkpoint = running.snapshot()
+  Snapshot { runs, changes: checkpoint } = running.snapshot()
+  for at, run in runs {
+    invariant restarted.runs == runs[..at] and restarted.latest == 0 and restarted.held.is_empty()
+
+    if not replay(edit restarted, encode(:run(run))) { return false }
+  }
+
   for at, change in checkpoint {
+    invariant restarted.runs == runs
     invariant restarted.latest == if at == 0 { 0 } else { checkpoint[at - 1].position }
     invariant every i in 0..at {
       restarted.held.get(checkpoint[i].set.satellite) == checkpoint[i]
@@ -73,19 +117,30 @@ pub fn restart_brings_back_the_same_sets(take running: Catalog, later: [Change])
 
     invariant every satellite, held in restarted.held { running.held.get(satellite) == held }
 
-    if not replay(edit restarted, encode(change)) { return false }
+    if not replay(edit restarted, encode(:change(change))) { return false }
   }
 
-  for change in later {
-    invariant restarted.latest == running.latest
+  for entry in later {
+    invariant restarted.latest == running.latest and restarted.runs == running.runs
     invariant every satellite: Satellite {
       restarted.held.get(satellite) == running.held.get(satellite)
     }
 
-    if change.position <= running.latest or running.staleness(change.set) is not none { continue }
-    running.store(change)
-    if not replay(edit restarted, encode(change)) { return false }
+    match entry {
+      :change(change) => {
+        if change.position <= running.latest or running.staleness(change.set) is not none {
+          continue
+        }
+
+        running.store(change)
+      }
+      :run(run) => running.begin(run)
+    }
+
+    if not replay(edit restarted, encode(entry)) { return false }
   }
 
-  restarted.held == running.held and restarted.latest == running.latest
+  restarted.held == running.held
+    and restarted.latest == running.latest
+    and restarted.runs == running.runs
 }

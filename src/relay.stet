@@ -2,7 +2,7 @@
 // What a method returns may not be on disk yet, so pass any reply through `once_saved`.
 import logging
 import server/wal
-import ./catalog { Catalog, Change, Page, PageSize, Position, Stale }
+import ./catalog { Catalog, Change, Page, PageSize, Position, Run, RunId, Snapshot, Stale }
 import ./element_set { ElementSet, Field, Satellite }
 import ./records
 
@@ -11,6 +11,7 @@ pub shared port Relay = State { push, pull, changes_after, has_sets, snapshot }
 pub type State {
   catalog: Catalog,
   max_satellites: Size,
+  run_id: RunId,
   // Every set that the relay started with, or that `push` has accepted since.
   accepted: ProofOnly<List<ElementSet>>,
 }
@@ -34,13 +35,14 @@ pub fn satellites_that_fit(memory_limit: Int?) -> Size {
   if memory_limit is some(limit) { (limit / memory_per_satellite).clamp(0, most) } else { most }
 }
 
-pub fn State.new(take catalog: Catalog, max_satellites: Size) -> State {
+pub fn State.new(take catalog: Catalog, max_satellites: Size, run_id: RunId) -> State {
   claim identical(result.catalog, old catalog) and result.max_satellites == max_satellites
+  claim result.run_id == run_id
   claim every _, change in (old catalog).held { result.accepted.has(change.set.value) }
 
   accepted: ProofOnly<List<ElementSet>> =
     proof_only(catalog.held.values().map(change => change.set.value))
-  State { catalog, max_satellites, accepted }
+  State { catalog, max_satellites, run_id, accepted }
 }
 
 pub type Refusal = invalid(Field) | stale(Stale) | no_room | not_saved
@@ -49,7 +51,7 @@ pub type Refusal = invalid(Field) | stale(Stale) | no_room | not_saved
 pub fn State.push(edit self, take set: ElementSet) -> Refusal? {
   // A set is stored only once the log has taken it, and the log takes no set that's refused.
   claim before Catalog.store(_, change) {
-    last wal.write(record) returned _ and record == records.encode(change)
+    last wal.write(record) returned _ and record == records.encode(:change(change))
   }
 
   claim (result is none) == (wal.write returned _)
@@ -58,7 +60,7 @@ pub fn State.push(edit self, take set: ElementSet) -> Refusal? {
   // The catalog changes by just what the record says, so replaying it makes the same change.
   claim every wal.write(record) returned _ {
     @catalog.held.get(old set.satellite) is some(change)
-      and records.is_record_of(record, change)
+      and records.is_record_of(record, :change(change))
       and (old @catalog).may_store(change)
       and @catalog.is_after(old @catalog, change)
   }
@@ -83,9 +85,11 @@ pub fn State.push(edit self, take set: ElementSet) -> Refusal? {
   if @catalog.staleness(set) is some(stale) { return :stale(stale) }
   if not @has_room_for(set.satellite) { return :no_room }
 
-  position = @catalog.latest.checked_add(1) else panic("2^63 sets have been stored")
-  change = Change { position, set: Frozen.of(set) }
-  _ = wal.write(records.encode(change)) catch reason {
+  change = Change { position: @next_position(), set: Frozen.of(set) }
+  {
+    @begin_run()
+    _ = wal.write(records.encode(:change(change)))
+  } catch reason {
     logging.error("can't save a set", [("reason", "{reason}")])
     return :not_saved
   }
@@ -93,6 +97,19 @@ pub fn State.push(edit self, take set: ElementSet) -> Refusal? {
   @accepted = proof_only(@accepted + [change.set.value])
   @catalog.store(change)
   none
+}
+
+fn State.next_position(self) -> Position {
+  @catalog.latest.checked_add(1) else panic("2^63 sets have been stored")
+}
+
+// Logs this run, unless that's been done. It waits until there's a set to store, so that a start
+// doesn't need room on the disk. The first run also takes any sets from before runs were saved.
+fn State.begin_run(edit self) {
+  if @catalog.run_at(@next_position()) == @run_id { return }
+  run = Run { id: @run_id, first: if @catalog.runs.is_empty() { 1 } else { @next_position() } }
+  _ = wal.write(records.encode(:run(run)))
+  @catalog.begin(run)
 }
 
 fn State.has_room_for(self, satellite: Satellite) -> Bool {
@@ -126,10 +143,11 @@ pub fn State.changes_after(self, since: Position, max_changes: PageSize) -> Page
 
 pub fn State.has_sets(self) -> Bool { not @catalog.held.is_empty() }
 
-pub fn State.snapshot(self) -> List<Change> {
-  claim every _, change in @catalog.held { result.has(change) }
-  claim every change in result { @catalog.held.get(change.set.satellite) == change }
-  claim catalog.is_oldest_first(result)
+pub fn State.snapshot(self) -> Snapshot {
+  claim result.runs == @catalog.runs
+  claim every _, change in @catalog.held { result.changes.has(change) }
+  claim every change in result.changes { @catalog.held.get(change.set.satellite) == change }
+  claim catalog.is_oldest_first(result.changes)
 
   @catalog.snapshot()
 }
@@ -141,27 +159,35 @@ pub fn run_log() {
 
 // The log adds whatever is stored from now on, so nothing may wait before the snapshot is taken.
 fn write_checkpoint(checkpoint: wal.Checkpoint) -> Bool {
-  // A checkpoint that's kept has a record of each set in one snapshot, in the same order.
+  // A checkpoint that's kept has a record of each run and set in one snapshot, in the same order.
   claim Relay.snapshot.calls.size <= 1
   claim before wal.Checkpoint.put(_, record) {
-    last Relay.snapshot returned changes
-      and changes.get(wal.Checkpoint.put.calls.size) is some(change)
-      and records.is_record_of(record, change)
+    last Relay.snapshot returned snapshot
+      and entry_at(snapshot, wal.Checkpoint.put.calls.size) is some(entry)
+      and records.is_record_of(record, entry)
   }
 
   claim if result {
-    last Relay.snapshot returned changes and wal.Checkpoint.put.calls.size == changes.size
+    last Relay.snapshot returned snapshot
+      and wal.Checkpoint.put.calls.size == snapshot.runs.size + snapshot.changes.size
   }
 
   claim before Relay.snapshot() { wal.Checkpoint.yield_now never called }
   claim never uses tasks except [wal.Checkpoint.yield_now]
 
-  for at, change in Relay.snapshot() {
-    checkpoint.put(records.encode(change))
+  Snapshot { runs, changes } = Relay.snapshot()
+  for run in runs { checkpoint.put(records.encode(:run(run))) }
+  for at, change in changes {
+    checkpoint.put(records.encode(:change(change)))
     if at % 1_000 == 0 and not checkpoint.yield_now() { return false }
   }
 
   true
+}
+
+spec fn entry_at(snapshot: Snapshot, at: Int) -> records.Entry? {
+  if snapshot.runs.get(at) is some(run) { return :run(run) }
+  :change(try snapshot.changes.get(at - snapshot.runs.size))
 }
 
 // Whether the log was found to be on disk, up to what was then its end.

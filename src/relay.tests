@@ -9,7 +9,8 @@ fn push_sample(edit state: State, satellite: Int, version: Int) -> Refusal? {
 }
 
 test "a full relay refuses new satellites, and still updates the ones that it has" {
-  var log = wal.open("data", "sets", _ => true), state = State.new(Catalog.new(), max_satellites: 2)
+  var log = wal.open("data", "sets", _ => true)
+  var state = State.new(Catalog.new(), max_satellites: 2, run_id: 7)
   with wal.Wal = edit log {
     expect push_sample(edit state, 5, 1) is none
     expect push_sample(edit state, 6, 1) is none

@@ -1,0 +1,2 @@
+
+17519175 235 4 1 15

@@ -19,6 +19,9 @@ pub type RunId = Int where it >= 0
 // back, so its id and a position stand for just one history, however the log is cut or copied.
 pub data Run { id: RunId, first: Position }
 
+// What a station is given to ask from next: a position, and the run that stored the set there.
+pub type Point = start | after(RunId, Position)
+
 pub type Catalog {
   pub readonly held: Map<Satellite, Change> = Map(),
   pub readonly latest: Position = 0,
@@ -110,6 +113,18 @@ pub fn Catalog.begin(edit self, run: Run) {
 // Returns none for sets that were saved before runs were.
 pub fn Catalog.run_at(self, position: Int) -> RunId? {
   @runs.last_where(run => run.first <= position)?.id
+}
+
+// Returns none unless this catalog's history has every change up to the point.
+pub fn Catalog.position_of(self, point: Point) -> Position? {
+  :after(run, position) = point else return 0
+  if position <= @latest and @run_at(position) == run { position } else { none }
+}
+
+pub fn Catalog.point_at(self, position: Position) -> Point? {
+  claim if position <= @latest and result is some(point) { @position_of(point) == position }
+
+  if position == 0 { :start } else { :after(try @run_at(position), position) }
 }
 
 // The sets that changed after one position and up to `until`, which is where to ask from next.

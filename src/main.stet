@@ -23,8 +23,8 @@ data Options is cli.Cli {
   data: cli.File,       // the folder that keeps the sets
 }
 
-// A push is the only way to add to the log, and a replay the only other way to store a set.
-claim never uses wal.write except [relay.State.push]
+// A push is the only way to add a set to the log, and a replay the only other way to store one.
+claim never uses wal.write except [relay.State.push, relay.State.prepare_points]
 claim never uses Catalog.store except [relay.State.push, records.replay]
 
 // Each reply is the answer to the latest request, and is sent only once the disk has all that the
@@ -60,6 +60,7 @@ fn main() {
   max_satellites = relay.satellites_that_fit(runtime.read(:memory_limit))
   with wal.Wal = edit log {
     with Relay = relay.State.new(catalog, max_satellites, clock.random_id(Int.max_value())) {
+      _ = Relay.prepare_points()  // If the disk is full, each SINCE tries again.
       has_listened = tasks.cancel_when(() => serve(address), relay.run_log)
       if not has_listened { tasks.quit(1) }
       if Relay.has_sets() { data_folder.mark_as_having_sets(data.path()) }

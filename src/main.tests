@@ -222,6 +222,39 @@ test "after a restart the relay has the same sets at the same points, and goes o
   })
 }
 
+test "a point from between two pages lasts, though its set is replaced" {
+  with_relay(() => {
+    sets = List.filled_by(1_500, i => sample(i + 1, 1, 1))
+    for some_sets in sets.chunks(1_000) { _ = push(some_sets) }
+    second_page = point_after("0")
+    restart(:killed)
+    updates = [sample(1_000, 2, 2), sample(7, 2, 2)]
+    push_one_by_one(updates)
+    wait(2h)
+    expect scenarios.count_files_containing(sample(7, 1, 1).line_1()) == 0
+
+    restart(:terminated)
+    expect since(second_page) == "{lines_of(sets[1_000..])}{lines_of(updates)}END\n"
+    last_page = point_after(second_page)
+    restart(:killed)
+    expect since(last_page) == "END\n"
+  })
+}
+
+test "a point lasts through a checkpoint, though every set from its run has been replaced" {
+  with_relay(() => {
+    var points = List<Text>()
+    for version in 1..=4 {
+      push_one_by_one([sample(5, version, version)])
+      points.push(point_after("0"))
+      wait(2h, jumps: 4)
+      restart(:terminated)
+    }
+
+    for point in points[..3] { expect since(point) == "{sample(5, 4, 4).lines()}END\n" }
+  })
+}
+
 test "a checkpoint drops the replaced sets from the disk, and keeps the rest" {
   with_relay(() => {
     (older, other, newer, later) =
@@ -513,14 +546,15 @@ test "after a crash, a log that's cut short passes for a torn write" {
   })
 }
 
-test "after a power failure, damage can lose most of the last push, whose points are used again" {
+test "after a power failure, damage can lose most of the last push, and its point with it" {
   with_relay(() => {
     _ = push(twenty_sets)
+    point = point_after("0")
     power_loss()
     expect_start_without(3, :changed_byte)
-    expect since("4") == "UNKNOWN-POINT\n"
-    expect push([sample(5, 1, 1)]) == "STORED 5\n"
-    expect since("4") == "END\n"
+    expect since(point) == "UNKNOWN-POINT\n"
+    _ = push(twenty_sets)
+    expect since(point) == "UNKNOWN-POINT\n"
   })
 }
 
@@ -671,10 +705,14 @@ test "a point is unknown exactly when a change up to it is lost, and otherwise m
 // An earlier build stored satellites 1, 2 and 3 here. The zeros at the log's end have been cut off.
 const three_old_sets = embed "old_data/three_sets/"
 
-fn start_on(folder: [(Str, [u8])]) {
+fn stop_and_put(folder: [(Str, [u8])]) {
   send_sigterm()
   empty_the_folder()
   for (name, contents) in folder { scenarios.write_file("data/{name}", contents) }
+}
+
+fn start_on(folder: [(Str, [u8])]) {
+  stop_and_put(folder)
   start([])
 }
 
@@ -690,6 +728,57 @@ test "old data opens with its sets in the same order, and goes on from them" {
     restart(each(Stop.all))
     expect since(point) == "{sample(2, 2, 2).lines()}END\n"
     expect since("0") == "{lines_of(first_sets([1, 3]))}{sample(2, 2, 2).lines()}END\n"
+  })
+}
+
+test "a number that was once a point is unknown, like any other word, and the connection goes on" {
+  with_relay(() => {
+    start_on(three_old_sets)
+    for word in ["2", "3", "nonsense", "-1", "0-0", "0-3", "1-", "9".repeat(65), "é"] {
+      expect send("station", "SINCE {word}\n") == "UNKNOWN-POINT\n"
+    }
+
+    expect since("000") == "{lines_of(first_sets([1, 2, 3]))}END\n"
+  })
+}
+
+test "two relays that began with old data don't share their points" {
+  with_relay(() => {
+    start_on(three_old_sets)
+    point = point_after("0")
+    start_on(three_old_sets)
+    expect since(point) == "UNKNOWN-POINT\n"
+  })
+}
+
+test "on old data and a full disk, pulls are served, and points wait until they can last" {
+  with_relay(() => {
+    stop_and_put(three_old_sets)
+    set_disk_fault(:full)
+    start([])
+    expect pull("1") == "{sample(1, 1, 1).lines()}END\n"
+    expect since("0") == "ERROR unavailable\n"
+
+    set_disk_fault(:ok)
+    wait(1m)
+    point = point_after("0")
+    restart(:power_cut)
+    expect since(point) == "END\n"
+  })
+}
+
+test "whatever fails at the first start on old data, a point that's given goes on working" {
+  with_relay(() => {
+    stop_and_put(three_old_sets)
+    reply = simulate(() => {
+      start([])
+      call("station", "SINCE 0\n")
+    })
+
+    wait(1m)
+    restart(:power_cut)
+    expect since("0") == "{lines_of(first_sets([1, 2, 3]))}END\n"
+    if split_point(reply).1 is some(point) { expect since(point) == "END\n" }
   })
 }
 
@@ -873,8 +962,18 @@ test "whatever fails, so do pushes of several sets, wrong check digits and pages
 
 test "a bad request closes the connection, and what follows it isn't run" {
   with_relay(() => {
-    request =
-      each("HELLO", "", "PUSH", "PUSH 0", "PUSH 1001", "push 1", "PULL", "PULL 5 x", "SINCE -1")
+    request = each(
+      "HELLO",
+      "",
+      "PUSH",
+      "PUSH 0",
+      "PUSH 1001",
+      "push 1",
+      "PULL",
+      "PULL 5 x",
+      "SINCE",
+      "SINCE 0 0",
+    )
     reply = write_bytes("stranger", "{request}\n{push_request([sample(5, 1, 1)])}", 1s)
     expect reply.bytes() == "ERROR bad-request\n" and reply.is_closed()
     expect push([sample(5, 1, 1)]) == "STORED 5\n"

@@ -81,7 +81,7 @@ pub fn Request.sent_with(self, points: [Text]) -> Sent {
     :push_one(_, _, _) | :push(_) | :pull_both => ""
     :since(i) => points[i % points.size]
     :follow => points[points.size - 1]
-    :since_stray => "999999"
+    :since_stray => "1"
   }
 
   Sent { request: self, point }

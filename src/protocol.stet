@@ -1,38 +1,62 @@
 // The words of requests and replies, which README.md describes.
-import ./catalog { Page, Position }
+import ./catalog { Point, Position, RunId }
 import ./element_set { ElementSet, Satellite }
-import ./relay { Refusal }
+import ./relay { News, Refusal }
 
 // The most sets in one request or one reply.
 pub const max_sets = 1_000
 
 pub type SetCount = Int where 1 <= it <= max_sets
 
-// The first line of a request. A push goes on with two lines for each set.
-pub type Request = push(SetCount) | pull(List<Satellite>) | since(Position)
+// The first line of a request. A push goes on with two lines for each set. A SINCE has no point if
+// its word isn't one.
+pub type Request = push(SetCount) | pull(List<Satellite>) | since(Point?)
 
 pub fn parse_request(line: Str) -> Request? {
-  // A request is carried out for the numbers that the client wrote.
+  // A request is carried out for what the client wrote.
   claim if result is some(request) {
     written = line.bytes.word_list()
-    (name, numbers) = match request {
-      :push(count) => ("PUSH", [count])
-      :pull(satellites) => ("PULL", satellites)
-      :since(point) => ("SINCE", [point])
+    match request {
+      :push(count) => are_words_of(written, "PUSH", [count])
+      :pull(satellites) => are_words_of(written, "PULL", satellites)
+      :since(point) =>
+        written.size == 2 and written[0] == "SINCE" and point == parse_point(written[1])
     }
-
-    written.size == 1 + numbers.size
-      and written[0] == name
-      and every i, number in numbers { written[1 + i].parse_digits(10) == number }
   }
 
   words = line.words().list()
   match words {
     ["PUSH", count] => :push(try SetCount.of(try count.parse_digits(10)))
     ["PULL", _, ..] => :pull(try parse_satellites(words[1..]))
-    ["SINCE", point] => :since(try Position.of(try point.parse_digits(10)))
+    ["SINCE", point] => :since(parse_point(point))
     else => none
   }
+}
+
+spec fn are_words_of(written: [[u8]], name: [u8], numbers: [Int]) -> Bool {
+  written.size == 1 + numbers.size
+    and written[0] == name
+    and every i, number in numbers { written[1 + i].parse_digits(10) == number }
+}
+
+// No point but the start is a plain number, since those were given out before runs were saved.
+fn point_word(point: Point) -> Text {
+  claim parse_point(result) == point
+  claim result.size <= 64 and every byte in result.bytes { '!' <= byte <= '~' }
+
+  match point {
+    :start => "0"
+    :after(run, position) => "{run}-{position}"
+  }
+}
+
+fn parse_point(word: [u8]) -> Point? {
+  if word.parse_digits(10) == 0 { return :start }
+  (run, position) = word.cut('-')
+  :after(
+    try RunId.of(try run.parse_digits(10)),
+    try Position.of(try (try position).parse_digits(10)),
+  )
 }
 
 fn parse_satellites(words: [Str]) -> List<Satellite>? {
@@ -93,9 +117,9 @@ pub spec fn is_pull_reply(reply: [u8], satellites: [Satellite], sets: [ElementSe
       == range_list(0, sets.size).flat_map(i => pull_entry(satellites[i], sets[i])) + "END\n"
 }
 
-pub spec fn is_since_reply(reply: [u8], found: Page?) -> Bool {
-  page = found else return reply == "UNKNOWN-POINT\n"
-  ending = if page.has_more { "MORE {page.until}\n" } else { "END {page.until}\n" }
+pub spec fn is_since_reply(reply: [u8], found: News?) -> Bool {
+  News { page, next } = found else return reply == "UNKNOWN-POINT\n"
+  ending = if page.has_more { "MORE {point_word(next)}\n" } else { "END {point_word(next)}\n" }
   reply == page.changes.flat_map(change => as_sent(change.set)) + ending
 }
 
@@ -111,13 +135,13 @@ pub fn pull_reply(satellites: [Satellite], sets: [ElementSet?]) -> Text {
   reply + "END\n"
 }
 
-pub fn since_reply(found: Page?) -> Text {
+pub fn since_reply(found: News?) -> Text {
   claim is_since_reply(result, found)
 
-  page = found else return "UNKNOWN-POINT\n"
+  News { page, next } = found else return "UNKNOWN-POINT\n"
   var reply = ""
   for change in page.changes { reply.add(lines_of(change.set)) }
-  reply + if page.has_more { "MORE {page.until}\n" } else { "END {page.until}\n" }
+  reply + if page.has_more { "MORE {point_word(next)}\n" } else { "END {point_word(next)}\n" }
 }
 
 fn lines_of(set: ElementSet) -> Text { "{set.line_1}\n{set.line_2}\n" }

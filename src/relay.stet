@@ -2,11 +2,11 @@
 // What a method returns may not be on disk yet, so pass any reply through `once_saved`.
 import logging
 import server/wal
-import ./catalog { Catalog, Change, Page, PageSize, Position, Run, RunId, Snapshot, Stale }
+import ./catalog { Catalog, Change, Page, PageSize, Point, Position, Run, RunId, Snapshot, Stale }
 import ./element_set { ElementSet, Field, Satellite }
 import ./records
 
-pub shared port Relay = State { push, pull, changes_after, has_sets, snapshot }
+pub shared port Relay = State { push, pull, prepare_points, changes_after, has_sets, snapshot }
 
 pub type State {
   catalog: Catalog,
@@ -131,14 +131,34 @@ pub fn State.pull(self, satellites: [Satellite]) -> List<ElementSet?> {
   satellites.map(satellite => copy @catalog.freshest(satellite))
 }
 
-// Returns none for a point that the catalog hasn't reached. It came from some other catalog, so
-// the sets before it can't be taken as seen.
-pub fn State.changes_after(self, since: Position, max_changes: PageSize) -> Page? {
-  claim (result is none) == (since > @catalog.latest)
-  claim if result is some(page) { page == @catalog.changes_after(since, max_changes) }
+// Sets from before runs were saved have no points until a run has taken them. This returns false if
+// the log can't record that, since a point that was given then wouldn't last through a restart.
+pub fn State.prepare_points(edit self) -> Bool {
+  if @catalog.point_at(@catalog.latest) is not none { return true }
+  @begin_run() catch reason {
+    logging.error("can't save the start of this run", [("reason", "{reason}")])
+    return false
+  }
 
-  if since > @catalog.latest { return none }
-  @catalog.changes_after(since, max_changes)
+  true
+}
+
+// A page, and the point for its end.
+pub data News { page: Page, next: Point }
+
+// Returns none for a point from some other history, since the sets before it can't be taken as
+// seen.
+pub fn State.changes_after(self, since: Point, max_changes: PageSize) -> News? {
+  claim (result is none) == (@catalog.position_of(since) is none)
+  claim if result is some(news) {
+    @catalog.position_of(since) is some(position)
+      and news.page == @catalog.changes_after(position, max_changes)
+      and @catalog.position_of(news.next) == news.page.until
+  }
+
+  page = @catalog.changes_after(try @catalog.position_of(since), max_changes)
+  next = @catalog.point_at(page.until) else panic("`prepare_points` has given every set a run")
+  News { page, next }
 }
 
 pub fn State.has_sets(self) -> Bool { not @catalog.held.is_empty() }
@@ -197,7 +217,7 @@ pub spec fn has_synced() -> Bool {
 
 // Holds a reply back until all that it could have seen is on disk, and returns none if the disk
 // fails. Pulls and refusals wait too. Otherwise a power failure could take back a set that a
-// station already has, and give its point to another set, which that station would then miss.
+// station already has, and with it the point that the station was given.
 pub fn once_saved(take reply: Text) -> Text? {
   claim if result is some(saved) {
     saved == old reply and has_synced()

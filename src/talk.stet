@@ -26,6 +26,10 @@ pub fn handle_connection(edit connection: listener.Connection) {
 
     // After a bad request there's no telling where the next one begins, so the connection ends.
     request = protocol.parse_request(line) else return connection.send("ERROR bad-request\n")
+    if request is :since(some(_)) and not Relay.prepare_points() {
+      return connection.send("ERROR unavailable\n")
+    }
+
     unsaved = carry_out(edit connection, request)
     reply = relay.once_saved(unsaved) else return connection.send("ERROR unavailable\n")
     connection.send(reply)
@@ -43,11 +47,13 @@ fn carry_out(edit connection: listener.Connection, request: Request) -> Text {
     }
   }
 
-  claim if succeeds and request is :since(point) {
-    any Relay.changes_after(asked, max_changes) returned page {
-      asked == point and max_changes == 1_000 and protocol.is_since_reply(result, page)
+  claim if succeeds and request is :since(some(point)) {
+    any Relay.changes_after(asked, max_changes) returned news {
+      asked == point and max_changes == 1_000 and protocol.is_since_reply(result, news)
     }
   }
+
+  claim if succeeds and request is :since(none) { result == "UNKNOWN-POINT\n" }
 
   claim if succeeds and request is :push(count) {
     any read_offers returned offers {
@@ -69,7 +75,8 @@ fn carry_out(edit connection: listener.Connection, request: Request) -> Text {
       outcomes.map(protocol.push_reply).join("")
     }
     :pull(satellites) => protocol.pull_reply(satellites, Relay.pull(satellites))
-    :since(point) => protocol.since_reply(Relay.changes_after(point, protocol.max_sets))
+    :since(some(point)) => protocol.since_reply(Relay.changes_after(point, protocol.max_sets))
+    :since(none) => protocol.since_reply(none)
   }
 }
 

@@ -24,8 +24,10 @@ data Options is cli.Cli {
 }
 
 // A push is the only way to add a set to the log, and a replay the only other way to store one.
-claim never uses wal.write except [relay.State.push, relay.State.prepare_points]
-claim never uses Catalog.store except [relay.State.push, records.replay]
+claim never uses relay.State.store except [relay.State.push]
+claim never uses wal.write except [relay.State.store, relay.State.begin_run]
+claim never uses Catalog.store except [relay.State.store, records.replay]
+claim never uses Catalog.begin except [relay.State.begin_run, records.replay]
 
 // Each reply is the answer to the latest request, and is sent only once the disk has all that the
 // answer could show. The only others are these two errors, and `send_goodbye`'s.

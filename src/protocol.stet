@@ -119,8 +119,9 @@ pub spec fn is_pull_reply(reply: [u8], satellites: [Satellite], sets: [ElementSe
 
 pub spec fn is_since_reply(reply: [u8], found: News?) -> Bool {
   News { page, next } = found else return reply == "UNKNOWN-POINT\n"
-  ending = if page.has_more { "MORE {point_word(next)}\n" } else { "END {point_word(next)}\n" }
-  reply == page.changes.flat_map(change => as_sent(change.set)) + ending
+  ending = if page.has_more { "MORE " } else { "END " }
+  reply
+    == page.changes.flat_map(change => as_sent(change.set)) + ending + point_word(next).bytes + "\n"
 }
 
 pub fn pull_reply(satellites: [Satellite], sets: [ElementSet?]) -> Text {
@@ -141,7 +142,7 @@ pub fn since_reply(found: News?) -> Text {
   News { page, next } = found else return "UNKNOWN-POINT\n"
   var reply = ""
   for change in page.changes { reply.add(lines_of(change.set)) }
-  reply + if page.has_more { "MORE {point_word(next)}\n" } else { "END {point_word(next)}\n" }
+  reply + (if page.has_more { "MORE " } else { "END " }) + point_word(next) + "\n"
 }
 
 fn lines_of(set: ElementSet) -> Text { "{set.line_1}\n{set.line_2}\n" }

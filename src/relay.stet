@@ -17,6 +17,15 @@ pub type State {
 }
   claim every set in @accepted { is_as_fresh(@catalog.freshest(set.satellite), set) }
   claim every method { (old @accepted).is_prefix_of(@accepted) }
+  // A point that's known keeps its meaning. One from another run that isn't known never comes to
+  // be.
+  claim every method {
+    @run_id == old @run_id and every point: Point {
+      was = (old @catalog).position_of(point)
+      @catalog.position_of(point) == was
+        or (was is none and point is :after(run, _) and run == @run_id)
+    }
+  }
 
 // Whether this is the set itself, or a later one for its satellite.
 spec fn is_as_fresh(found: ElementSet?, set: ElementSet) -> Bool {
@@ -49,26 +58,17 @@ pub type Refusal = invalid(Field) | stale(Stale) | no_room | not_saved
 
 // Returns none if the set was stored.
 pub fn State.push(edit self, take set: ElementSet) -> Refusal? {
-  // A set is stored only once the log has taken it, and the log takes no set that's refused.
-  claim before Catalog.store(_, change) {
-    last wal.write(record) returned _ and record == records.encode(:change(change))
-  }
-
-  claim (result is none) == (wal.write returned _)
-  claim wal.write.calls.size <= 1
-
-  // The catalog changes by just what the record says, so replaying it makes the same change.
-  claim every wal.write(record) returned _ {
-    @catalog.held.get(old set.satellite) is some(change)
-      and records.is_record_of(record, :change(change))
-      and (old @catalog).may_store(change)
-      and @catalog.is_after(old @catalog, change)
-  }
-
+  claim (result is none) == (State.store returned _)
+  claim State.store.calls.size <= 1
   claim if result is none {
     @catalog.freshest(old set.satellite) == old set and @accepted == old @accepted + [old set]
+  } else if result == :not_saved {
+    // The log may have taken the run's record, and then refused the set's.
+    identical(@catalog.held, old @catalog.held)
+      and @catalog.latest == old @catalog.latest
+      and @accepted == old @accepted
   } else {
-    identical(self, old self)
+    identical(self, old self) and wal.write never called
   }
 
   // A set is refused only for the reason given.
@@ -85,18 +85,45 @@ pub fn State.push(edit self, take set: ElementSet) -> Refusal? {
   if @catalog.staleness(set) is some(stale) { return :stale(stale) }
   if not @has_room_for(set.satellite) { return :no_room }
 
-  change = Change { position: @next_position(), set: Frozen.of(set) }
   {
     @begin_run()
-    _ = wal.write(records.encode(:change(change)))
+    @store(set)
   } catch reason {
     logging.error("can't save a set", [("reason", "{reason}")])
     return :not_saved
   }
 
+  none
+}
+
+fn State.store(edit self, take set: ElementSet) {
+  proved require @catalog.staleness(set) is none
+  proved require @catalog.run_at(@catalog.latest + 1) == @run_id
+
+  // A set is stored only once the log has taken it, and the log takes no set that isn't stored.
+  claim before Catalog.store(_, change) {
+    last wal.write(record) returned _ and record == records.encode(:change(change))
+  }
+
+  claim succeeds == (wal.write returned _)
+  claim wal.write.calls.size <= 1
+  claim if fails { identical(self, old self) and wal.write failed _ }
+  claim if succeeds {
+    @catalog.freshest(old set.satellite) == old set and @accepted == old @accepted + [old set]
+  }
+
+  // The catalog changes by just what the record says, so replaying it makes the same change.
+  claim every wal.write(record) returned _ {
+    @catalog.held.get(old set.satellite) is some(change)
+      and records.is_record_of(record, :change(change))
+      and (old @catalog).may_store(change)
+      and @catalog.is_after(old @catalog, change)
+  }
+
+  change = Change { position: @next_position(), set: Frozen.of(set) }
+  _ = wal.write(records.encode(:change(change)))
   @accepted = proof_only(@accepted + [change.set.value])
   @catalog.store(change)
-  none
 }
 
 fn State.next_position(self) -> Position {
@@ -106,6 +133,17 @@ fn State.next_position(self) -> Position {
 // Logs this run, unless that's been done. It waits until there's a set to store, so that a start
 // doesn't need room on the disk. The first run also takes any sets from before runs were saved.
 fn State.begin_run(edit self) {
+  claim if succeeds { @catalog.run_at(@catalog.latest + 1) == @run_id }
+
+  // Here too, the catalog changes by just what the log has taken.
+  claim wal.write.calls.size <= 1
+  claim (wal.write returned _) or identical(self, old self)
+  claim every wal.write(record) returned _ {
+    @catalog.runs.last() is some(run)
+      and records.is_record_of(record, :run(run))
+      and @catalog.has_begun(old @catalog, run)
+  }
+
   if @catalog.run_at(@next_position()) == @run_id { return }
   run = Run { id: @run_id, first: if @catalog.runs.is_empty() { 1 } else { @next_position() } }
   _ = wal.write(records.encode(:run(run)))

@@ -1,6 +1,7 @@
 // These tests run the real main on a simulated network, disk and clock.
 import concurrency_check
 import tasks
+import time
 import server/scenarios {
   checkpoint, kill, move_clock, power_loss, send_sigterm, set_disk_fault, start, wait, write_bytes,
 }
@@ -99,11 +100,26 @@ test "a leap second is earlier than the second that follows it" {
   })
 }
 
-// NOTES.md asks whether this should change.
-test "a set from the far future is stored, and nothing earlier replaces it" {
+fn set_clock(to: Str) {
+  moment = time.parse(to) else panic("{to} isn't a time")
+  move_clock(moment - Moment.from_ms(checkpoint().at))
+}
+
+test "a set with a mistyped year is refused, and doesn't block its satellite" {
   with_relay(() => {
-    expect push_bodies("1 5 9027-01-07T08:00:00Z 1", "2 5 x") == "STORED 5\n"
-    expect push([sample(5, 8, 2)]) == "REFUSED 5 epoch not-advanced\n"
+    set_clock("2027-01-07T12:00:00Z")
+    line_2 = "2 25544 51.64 8\n"
+    mistyped = "1 25544 2072-01-06T00:00:00Z 10 2\n{line_2}"
+    real = "1 25544 2027-01-06T12:00:00Z 11 6\n{line_2}"
+    before = checkpoint()
+    expect send("tracker", "PUSH 2\n{mistyped}{real}")
+      == "REFUSED 25544 epoch too-far-ahead\nSTORED 25544\n"
+    expect before.log_lines() == [
+      `warn: push refused satellite="25544" field="epoch" problem="too-far-ahead" tracker="127.0.0.1"`,
+    ]
+
+    expect send("tracker", "PUSH 1\n{mistyped}") == "REFUSED 25544 element-number not-advanced\n"
+    expect pull("25544") == "{real}END\n"
   })
 }
 

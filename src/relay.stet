@@ -3,7 +3,7 @@
 import logging
 import server/wal
 import ./catalog { Catalog, Change, Page, PageSize, Point, Position, Run, RunId, Snapshot, Stale }
-import ./element_set { ElementSet, Field, Satellite }
+import ./element_set { ElementSet, Epoch, Field, Satellite }
 import ./records
 
 pub shared port Relay = State { push, pull, prepare_points, changes_after, has_sets, snapshot }
@@ -54,6 +54,12 @@ pub fn State.new(take catalog: Catalog, max_satellites: Size, run_id: RunId) -> 
   State { catalog, max_satellites, run_id, accepted }
 }
 
+// How far an epoch is ahead of the clock, which has no leap seconds. One of those counts as
+// midnight.
+spec fn lead_in_micros(epoch: Epoch, now: Moment) -> Int {
+  epoch.seconds * 1_000_000 + min(epoch.micros, 1_000_000) - now.micros()
+}
+
 pub type Refusal = invalid(Field) | stale(Stale) | no_room | not_saved
 
 // Returns none if the set was stored.
@@ -69,6 +75,11 @@ pub fn State.push(edit self, take set: ElementSet) -> Refusal? {
       and @accepted == old @accepted
   } else {
     identical(self, old self) and wal.write never called
+  }
+
+  // No set is stored that would hold its satellite's real sets off for over 14 days.
+  claim before State.store(_, stored) {
+    last Clock.now returned now and lead_in_micros(stored.epoch, now) <= 14 * 86_400_000_000
   }
 
   // A set is refused only for the reason given.

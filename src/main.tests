@@ -120,6 +120,11 @@ test "a set with a mistyped year is refused, and doesn't block its satellite" {
 
     expect send("tracker", "PUSH 1\n{mistyped}") == "REFUSED 25544 element-number not-advanced\n"
     expect pull("25544") == "{real}END\n"
+
+    expect push_bodies("1 5 2072-01-06T00:00:00Z x", "2 5 x")
+      == "REFUSED 5 element-number invalid\n"
+    expect push_bodies("1 5 2072-01-06T00:00:00Z 1", "2 5 x") == "REFUSED 5 epoch too-far-ahead\n"
+    expect pull("5") == "NONE 5\nEND\n"
   })
 }
 
@@ -268,6 +273,20 @@ test "a point lasts through a checkpoint, though every set from its run has been
     }
 
     for point in points[..3] { expect since(point) == "{sample(5, 4, 4).lines()}END\n" }
+  })
+}
+
+test "a held set stays, and comes back at a restart, whatever the clock says" {
+  with_relay(() => {
+    set = sample(5, 6, 1)
+    push_one_by_one([set])
+    point = point_after("0")
+    set_clock("1970-01-02T00:00:00Z")
+    if each(false, true) { wait(2h) }
+    restart(each(Stop.all))
+    expect pull("5") == "{set.lines()}END\n"
+    expect since(point) == "END\n"
+    expect push([sample(5, 7, 2)]) == "REFUSED 5 epoch too-far-ahead\n"
   })
 }
 
@@ -718,8 +737,9 @@ test "a point is unknown exactly when a change up to it is lost, and otherwise m
 
 // ## Data from before runs were saved
 
-// An earlier build stored satellites 1, 2 and 3 here. The zeros at the log's end have been cut off.
+// An earlier build wrote these folders. The zeros at each log's end have been cut off.
 const three_old_sets = embed "old_data/three_sets/"
+const old_mistyped_year = embed "old_data/mistyped_year/"
 
 fn stop_and_put(folder: [(Str, [u8])]) {
   send_sigterm()
@@ -744,6 +764,13 @@ test "old data opens with its sets in the same order, and goes on from them" {
     restart(each(Stop.all))
     expect since(point) == "{sample(2, 2, 2).lines()}END\n"
     expect since("0") == "{lines_of(first_sets([1, 3]))}{sample(2, 2, 2).lines()}END\n"
+  })
+}
+
+test "old data opens with a set that would now be too far ahead" {
+  with_relay(() => {
+    start_on(old_mistyped_year)
+    expect pull("25544") == "1 25544 2072-01-06T00:00:00Z 10 2\n2 25544 51.64 8\nEND\n"
   })
 }
 
@@ -850,7 +877,7 @@ test "with more than a page of sets, it still answers as the model does" (steps:
     expected.check(steps)
 
     // The catalog changes, and the relay restarts, between a station's two pages.
-    update: Offers = [offer(2, :last, :highest), offer(1, :last, :highest, :first)]
+    update: Offers = [offer(2, :next_week, :highest), offer(1, :last, :highest, :first)]
     expected.check([:ask(:since(0)), :ask(:push(update)), :stop(how), :ask(:follow)])
   })
 }

@@ -4,7 +4,8 @@ import ./samples { split_point, with_check_digit }
 // With so few values, generated requests often name the same satellite, or tie.
 pub type Satellite = Int where 1 <= it <= 2
 
-// A later epoch has a higher rank. Their spellings would sort in another order.
+// A later epoch has a higher rank. Their spellings would sort in another order. A scene begins on
+// 1 March 2027, so only the last is more than 14 days ahead.
 pub table Epoch | spelling: Str                 | rank: Int {
   before_1970   | "1969-12-31T23:59:59.999999Z" | 0
   morning       | "2027-01-08T00:30:00+13:00"   | 1
@@ -12,7 +13,8 @@ pub table Epoch | spelling: Str                 | rank: Int {
   noon_in_paris | "2027-01-07T13:00:00+0100"    | 2
   just_after    | "2027-01-07T12:00:00.000001Z" | 3
   afternoon     | "2027-01-06T23:30:00-13"      | 4
-  last          | "9999-12-31T23:59:59Z"        | 5
+  next_week     | "2027-03-08T00:00:00Z"        | 5
+  last          | "9999-12-31T23:59:59Z"        | 6
 }
 
 pub table Number | spelling: Str         | rank: Int {
@@ -123,6 +125,7 @@ fn Model.push(edit self, set: Offer) -> Text {
     return "REFUSED {set.satellite} {failed.join(",")} not-advanced\n"
   }
 
+  if set.epoch == :last { return "REFUSED {set.satellite} epoch too-far-ahead\n" }
   @history.push(set.orbit())
   "STORED {set.satellite}\n"
 }

@@ -80,6 +80,7 @@ pub fn explain(refusal: Refusal) -> (Str, Str) {
     :stale(:epoch) => ("epoch", "not-advanced")
     :stale(:number) => ("element-number", "not-advanced")
     :stale(:both) => ("epoch,element-number", "not-advanced")
+    :too_far_ahead => ("epoch", "too-far-ahead")
     :no_room => ("satellite", "no-room")
     :not_saved => ("storage", "unavailable")
   }
@@ -94,6 +95,7 @@ pub fn push_reply(outcome: Outcome) -> Text {
       some(:stale(:number)) => result == "REFUSED {satellite} element-number not-advanced\n"
       some(:stale(:both)) => result == "REFUSED {satellite} epoch,element-number not-advanced\n"
       some(:invalid(field)) => result == "REFUSED {satellite} {field.label} invalid\n"
+      some(:too_far_ahead) => result == "REFUSED {satellite} epoch too-far-ahead\n"
       some(:no_room) => result == "REFUSED {satellite} satellite no-room\n"
       some(:not_saved) => result == "REFUSED {satellite} storage unavailable\n"
     }

@@ -54,13 +54,20 @@ pub fn State.new(take catalog: Catalog, max_satellites: Size, run_id: RunId) -> 
   State { catalog, max_satellites, run_id, accepted }
 }
 
+const max_lead = 24h * 14
+
+fn is_too_far_ahead(epoch: Epoch, now: Moment) -> Bool {
+  limit = now.micros() + max_lead.micros()
+  epoch > Epoch { seconds: limit.floor_div(1_000_000), micros: limit.floor_mod(1_000_000) }
+}
+
 // How far an epoch is ahead of the clock, which has no leap seconds. One of those counts as
 // midnight.
 spec fn lead_in_micros(epoch: Epoch, now: Moment) -> Int {
   epoch.seconds * 1_000_000 + min(epoch.micros, 1_000_000) - now.micros()
 }
 
-pub type Refusal = invalid(Field) | stale(Stale) | no_room | not_saved
+pub type Refusal = invalid(Field) | stale(Stale) | too_far_ahead | no_room | not_saved
 
 // Returns none if the set was stored.
 pub fn State.push(edit self, take set: ElementSet) -> Refusal? {
@@ -85,15 +92,22 @@ pub fn State.push(edit self, take set: ElementSet) -> Refusal? {
   // A set is refused only for the reason given.
   claim match (old @catalog).staleness(old set) {
     some(stale) => result == :stale(stale)
-    none => result is none or result == :no_room or (result == :not_saved and wal.write failed _)
+    none => last Clock.now returned now
+      and if lead_in_micros(old set.epoch, now) > 14 * 86_400_000_000 {
+        result == :too_far_ahead
+      } else {
+        result is none or result == :no_room or (result == :not_saved and wal.write failed _)
+      }
   }
 
   // Only a new satellite is refused for room, and exactly when the relay is full.
-  claim (result == :no_room)
-    == (not (old @catalog).held.has(old set.satellite)
-      and (old @catalog).held.size >= old @max_satellites)
+  claim result == :too_far_ahead
+    or (result == :no_room)
+      == (not (old @catalog).held.has(old set.satellite)
+        and (old @catalog).held.size >= old @max_satellites)
 
   if @catalog.staleness(set) is some(stale) { return :stale(stale) }
+  if is_too_far_ahead(set.epoch, Clock.now()) { return :too_far_ahead }
   if not @has_room_for(set.satellite) { return :no_room }
 
   {

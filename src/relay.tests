@@ -1,5 +1,7 @@
+import clock { FakeClock }
 import system { FakeDisk }
-import ./samples { sample }
+import time
+import ./samples { sample, with_check_digit }
 
 with Fs, Disk, FileInfo, FileControl = FakeDisk.new()
 
@@ -15,9 +17,36 @@ test "a full relay refuses new satellites, and still updates the ones that it ha
     expect push_sample(edit state, 5, 1) is none
     expect push_sample(edit state, 6, 1) is none
     expect push_sample(edit state, 7, 1) == :no_room
+    mistyped =
+      element_set.parse(with_check_digit("1 7 9027-01-01T00:00:00Z 1"), with_check_digit("2 7 x"))
+    expect state.push(mistyped) == :too_far_ahead  // That's told before the lack of room.
     expect push_sample(edit state, 5, 2) is none
     expect state.pull([5, 6, 7]).map(set => set?.number) == [2, 1, none]
   }
+}
+
+// What becomes of a first set while the clock is held, which a scene's clock can't be.
+fn refusal_at(clock: Str, epoch: Str) -> Refusal? {
+  now = time.parse(clock) else panic("{clock} isn't a time")
+  set = element_set.parse(with_check_digit("1 5 {epoch} 1"), with_check_digit("2 5 x"))
+  var log = wal.open("data", "sets", _ => true)
+  var state = State.new(Catalog.new(), max_satellites: 2, run_id: 7)
+  with Clock = FakeClock { ms: now.ms(), frozen: true }, wal.Wal = edit log {
+    refusal = state.push(set)
+    expect (state.pull([5])[0] is none) == (refusal is not none)
+    refusal
+  }
+}
+
+test refusal_at {
+  "2027-01-07T12:00:00Z", "2027-01-21T12:00:00Z"          => none
+  "2027-01-07T12:00:00Z", "2027-01-21T13:00:00+01:00"     => none
+  "2027-01-07T12:00:00Z", "2027-01-21T12:00:00.000001Z"   => :too_far_ahead
+  "2027-01-07T12:00:00Z", "2027-01-21T12:00:00-00:01"     => :too_far_ahead
+  "2026-12-17T23:59:59.999Z", "2026-12-31T23:59:60Z"      => :too_far_ahead
+  "2026-12-18T00:00:00Z", "2026-12-31T23:59:60.7Z"        => none
+  "1969-12-01T00:00:00.5Z", "1969-12-15T00:00:00.5Z"      => none
+  "1969-12-01T00:00:00.5Z", "1969-12-15T00:00:00.500001Z" => :too_far_ahead
 }
 
 test satellites_that_fit {

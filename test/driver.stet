@@ -18,7 +18,7 @@ fn line(body: Str, min_size: Size) -> Text {
 
 // Each line is padded with spaces to `line_size`.
 pub fn padded_set(satellite: Int, version: Int, line_size: Size) -> Text {
-  line("1 {satellite} 2027-01-0{version}T00:00:00Z {version}", line_size)
+  line("1 {satellite} 2026-01-0{version}T00:00:00Z {version}", line_size)
     + line("2 {satellite} -0.{version}", line_size)
 }
 

@@ -1,0 +1,2 @@
+
+4072843356 89 2 1 15

@@ -3,6 +3,7 @@
 import exec
 import io
 import net
+import random
 import settings
 import ./driver {
   ask, check, latest_point, longest_line, padded_set, page_since, relay_command, sets_per_push,
@@ -67,7 +68,42 @@ fn check_one_too_many(port: net.Port) {
   io.remove_tree("data")
 }
 
+// A limit allows one satellite for each 3 KB.
+fn least_megabytes(count: Int) -> Int {
+  var megabytes = 16
+  while megabytes * 1_024 / 3 < count { megabytes += 1 }
+  megabytes
+}
+
+// Grows a folder by drawn amounts, with replaced sets in its log, and ends each run by a kill or
+// SIGTERM. Each limit then has to give either every set or the least limit that would.
+fn check_drawn_sizes(port: net.Port) {
+  var rng = random.new(1), count = 0, sets = ""
+  counts = List.filled_by(5, _ => rng.between(5_462, 40_000)).sorted() + [100_000]
+  for next_count in counts {
+    var relay = start_relay(port, memory(512))
+    added = List.filled_by(next_count - count, i => count + 1 + i)
+    count = next_count
+    store(port, added.reversed(), 1)
+    store(port, added, 2)
+    sets += longest_sets(added, 2)
+    if rng.chance(0.5) { stop(relay) } else { _ = exec.stop(relay, :kill, 10s) }
+
+    needed = least_megabytes(count)
+    for megabytes in [16, rng.between(16, needed - 1), needed - 1] {
+      check_refuses_to_start(port, megabytes, count, needed)
+    }
+
+    relay = start_relay(port, memory(needed))
+    check_serves(port, sets)
+    stop(relay)
+  }
+
+  io.remove_tree("data")
+}
+
 fn main() {
   port = settings.port("PORT") else panic("PORT isn't set")
+  check_drawn_sizes(port)
   check_one_too_many(port)
 }

@@ -49,17 +49,16 @@ claim never uses network.io except [
   talk.send_goodbye,
 ]
 
-// The exit code is 2 for a bad option, 3 if the data is in use, 4 if it's damaged, and 1 for any
-// other failure.
+// The exit code is 2 for a bad option, 3 if the data is in use, 4 if it's damaged, 5 if there's
+// too little memory for it, and 1 for any other failure.
 fn main() {
   system.private_file_modes()
   Options { listen: address, data } = cli.read<Options>("relay")
   config.reserve_port(address.host, address.port)  // Clients wait while the log is replayed.
 
-  data_folder.refuse_if_emptied(data.path())
-  var catalog = Catalog.new()
-  var log = wal.open(data.path(), "sets", saved => records.replay(edit catalog, saved))
   max_satellites = relay.satellites_that_fit(runtime.read(:memory_limit))
+  var catalog = Catalog.new()
+  var log = data_folder.open_log(data.path(), edit catalog, max_satellites)
   with wal.Wal = edit log {
     with Relay = relay.State.new(catalog, max_satellites, clock.random_id(Int.max_value())) {
       _ = Relay.prepare_points()  // If the disk is full, each SINCE tries again.

@@ -44,6 +44,16 @@ pub fn satellites_that_fit(memory_limit: Int?) -> Size {
   if memory_limit is some(limit) { (limit / memory_per_satellite).clamp(0, most) } else { most }
 }
 
+// The least memory limit, in whole megabytes, that has room for this many.
+pub fn megabytes_for(satellites: Size) -> Int {
+  claim if 1 <= satellites <= 1_000_000 {
+    satellites_that_fit((result - 1) << 20) < satellites <= satellites_that_fit(result << 20)
+  }
+
+  satellites.mul_div(memory_per_satellite, 1 << 20, :up)
+    else panic("that's fewer megabytes than satellites")
+}
+
 pub fn State.new(take catalog: Catalog, max_satellites: Size, run_id: RunId) -> State {
   claim identical(result.catalog, old catalog) and result.max_satellites == max_satellites
   claim result.run_id == run_id

@@ -56,3 +56,9 @@ test satellites_that_fit {
   1 << 40  => 1_000_000
   none     => 1_000_000
 }
+
+test megabytes_for {
+  10_922    => 32
+  10_923    => 33
+  1_000_000 => 2_930
+}

@@ -60,6 +60,11 @@ fn main() {
   )
   _ = exec.stop(first_run, :kill, 10s)
 
+  least_memory = exec.EnvVar { name: "STET_MEMORY", value: "16M" }
+  starved = exec.run(relay_command(port), exec.Start { settings: [least_memory] }, timeout: 120s)
+  check(starved.code() == 5, "a start with too little memory is refused")
+  check(starved.error.contains(" 1000000 ") and starved.error.contains("=2930M"), "it says why")
+
   second_run = start_relay(port, [enough_memory])
   check_every_set(port)
   largest_pull = "PULL{for_a_thousand(1, each => " {each.zero_pad(9)}")}\n"

@@ -179,15 +179,17 @@ pub fn Catalog.changes_after(self, since: Position, max_changes: PageSize) -> Pa
       }
     }
 
-    // The page so far has exactly the held sets up to `until`, in order.
+    // The page so far has all the held sets up to `until`.
     invariant every _, held in @held {
       if since < held.position <= until { changes.has(held) }
     }
 
+    // It has no others.
     invariant every listed in changes {
       since < listed.position <= until and @held.get(listed.set.satellite) == listed
     }
 
+    // They're in order, and fit in a page.
     invariant is_oldest_first(changes) and changes.size <= max_changes
     invariant since <= until and (changes.size == 0 or since < until <= @latest)
 

@@ -28,24 +28,26 @@ RecordV1 is Bytes { position as "point" }
 // What a record says.
 pub type Entry = change(Change) | run(Run)
 
-fn record_for(entry: Entry) -> Record {
-  match entry {
+pub spec fn is_record_of(saved: [u8], entry: Entry) -> Bool {
+  bytes.spells(saved, match entry {
     :change(change) => Record {
       position: change.position,
       event: :stored(change.set.line_1, change.set.line_2),
     }
     :run(run) => Record { position: run.first, event: :began(run.id) }
-  }
-}
-
-pub spec fn is_record_of(saved: [u8], entry: Entry) -> Bool {
-  bytes.spells(saved, record_for(entry))
+  })
 }
 
 pub fn encode(entry: Entry) -> List<u8> {
   claim is_record_of(result, entry)
 
-  bytes.encode(record_for(entry))
+  bytes.encode(match entry {
+    :change(change) => Record {
+      position: change.position,
+      event: :stored(change.set.line_1, change.set.line_2),
+    }
+    :run(run) => Record { position: run.first, event: :began(run.id) }
+  })
 }
 
 pub fn decode(saved: [u8]) -> Entry? {

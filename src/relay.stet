@@ -165,7 +165,7 @@ fn State.next_position(self) -> Position {
   @catalog.latest.checked_add(1) else panic("2^63 sets have been stored")
 }
 
-// Logs this run, unless that's been done. It waits until there's a set to store, so that a start
+// Logs this run, unless that's been done. It isn't called until a set needs it, so that a start
 // doesn't need room on the disk. The first run also takes any sets from before runs were saved.
 fn State.begin_run(edit self) {
   claim if succeeds { @catalog.run_at(@catalog.latest + 1) == @run_id }

@@ -1,26 +1,23 @@
 # Notes
 
 ## Open questions
-- **How should a far-future set that's already held be removed?** One that an earlier build stored
-  stays, as the ticket asks, and so still blocks its satellite. No request takes a set back.
-- **Is a restored copy of an earlier build's folder the same relay?** Such a folder has no id, so two
-  copies look just like two unrelated relays with the same sets. They're taken as unrelated: restoring
-  one gives `UNKNOWN-POINT` for every point, even if no set was lost. So does a log that loses the
-  record of its first start under this build.
-- **Should `SINCE` be answered on an earlier build's folder while the disk is full?** A point wouldn't
-  last until the first start has been saved, so until then it gets `ERROR unavailable`. `PULL` goes on.
+None.
 
 ## Rules that must always hold
 1. A satellite's set is only ever replaced by one with both a later epoch and a higher element
-   number.
+   number, whatever the form of either.
 2. A push that doesn't advance both is refused, changes nothing, and is told which didn't advance.
 3. A line whose check digit is wrong is never stored.
 4. A pull never returns a set older than one whose push was already acknowledged.
 5. A station that follows `SINCE` either misses no satellite's freshest set or is told
-   `UNKNOWN-POINT`, even after the relay has lost sets.
+   `UNKNOWN-POINT`, even after the relay has lost sets. So does one that follows `SINCE-TLE`, though
+   `NO-TLE` takes the place of a set in the relay's own form.
 6. A restart that serves holds exactly the sets that were saved, whatever the clock or the memory
    limit.
 7. No push stores a set whose epoch is more than 14 days ahead of the relay's clock.
+8. Both forms of a standard set give the same satellite, epoch, element number and elements, and each
+   has right check digits.
+9. A station is sent only the form that it asked for, and never an older set because of its form.
 
 ## Other rules
 - The first set for a satellite is stored whatever its element number, and however old its epoch.
@@ -30,6 +27,10 @@
 - Epochs are compared as instants, whatever their offsets.
 - A leap second, 23:59:60 UTC, is accepted on any 30 June or 31 December, and comes before midnight.
 - A set with several faults is told of one, and check digits are looked at first.
+- A standard line's columns are counted in bytes, and its check digit is its last character whatever
+  its length. So a space after column 69 gets `check-digit-1` or `check-digit-2`.
+- In a standard set, leading spaces come before any leading zeros, and a satellite with a letter has
+  no spaces.
 - A set whose push was cut short by a crash may be held after the restart, though nobody saw it before.
 - Pulls go on while the disk is full. They get `ERROR unavailable` only while something in the log
   can't be made safe on disk.

@@ -20,6 +20,7 @@ pub table Field | label: Str {
   satellite     | "satellite"
   epoch         | "epoch"
   number        | "element-number"
+  elements      | "elements"
 }
 
 pub data Invalid { field: Field }

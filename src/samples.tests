@@ -1,9 +1,10 @@
 // Element sets for the tests. Nothing here calls the code that reads them.
 
-pub fn with_check_digit(body: Str) -> Text {
-  digits = body.bytes.sum(byte => Int(byte.to_digit(10) else 0))
-  "{body} {(digits + body.count("-")) % 10}"
+fn check_digit(body: Str) -> Int {
+  (body.bytes.sum(byte => Int(byte.to_digit(10) else 0)) + body.count("-")) % 10
 }
+
+pub fn with_check_digit(body: Str) -> Text { "{body} {check_digit(body)}" }
 
 // The epoch is a day of January 2027.
 pub data Sample { satellite: Int, day: Int, number: Int }
@@ -21,6 +22,37 @@ pub fn Sample.lines(self) -> Text { "{@line_1()}\n{@line_2()}\n" }
 pub fn push_request(sets: [Sample]) -> Text {
   "PUSH {sets.size}\n{sets.map(set => set.lines()).join("")}"
 }
+
+// A standard set.
+pub data Tle { line_1: Text, line_2: Text }
+
+pub const set_a = Tle {
+  line_1: "1 25544U 98067A   08264.51782528 -.00002182  00000-0 -11606-4 0  2927",
+  line_2: "2 25544  51.6416 247.4627 0006703 130.5360 325.0288 15.72125391563537",
+}
+
+pub const set_b = Tle {
+  line_1: "1 J2345U          26365.99999999  .00000000  00000+0  00000+0 0    76",
+  line_2: "2 J2345   0.0412  75.1000 0001500   9.0000 360.0000  1.00270000   123",
+}
+
+pub fn Tle.lines(self) -> Text { "{@line_1}\n{@line_2}\n" }
+
+// Writes over a line from this column on, counting from 1, and makes its check digit right again.
+pub fn Tle.with_text(self, line: Int, column: Int, text: Str) -> Tle {
+  was = if line == 1 { @line_1 } else { @line_2 }
+  body = was[..column - 1] + text + was[column - 1 + text.size..was.size - 1]
+  changed = "{body}{check_digit(body)}"
+  if line == 1 { Tle { ..self, line_1: changed } } else { Tle { ..self, line_2: changed } }
+}
+
+pub fn Tle.with_satellite(self, satellite: Str) -> Tle {
+  @with_text(1, 3, satellite).with_text(2, 3, satellite)
+}
+
+pub fn Tle.with_epoch(self, epoch: Str) -> Tle { @with_text(1, 19, epoch) }
+
+pub fn Tle.with_number(self, number: Str) -> Tle { @with_text(1, 65, number) }
 
 // A reply without the point at its end, and that point. A station only ever hands a point back.
 pub fn split_point(reply: Str) -> (Text, Text?) {

@@ -1,12 +1,14 @@
-// An element set, and the two lines that it's written in:
+// An element set, and the two lines that it was pushed in. Those are either a standard set, which
+// `tle` reads, or in the relay's own form:
 //
 //     1 SATELLITE EPOCH ELEMENT-NUMBER CHECK-DIGIT
 //     2 SATELLITE ELEMENTS CHECK-DIGIT
 //
-// The relay doesn't interpret the elements, and passes both lines on exactly as they came.
+// The relay doesn't interpret these elements, and passes both lines on exactly as they came.
 must not panic
 
 import time
+import ./tle
 
 pub const max_line_size = 256
 
@@ -42,12 +44,29 @@ pub type ElementSet {
   claim ends_with_check_digit(@line_1.bytes) and ends_with_check_digit(@line_2.bytes)
   claim is_well_formed(@line_1.bytes, @line_2.bytes)
   // The values that a set is filed and judged by are those that a station reads in its lines.
-  claim satellite_in(@line_1.bytes) == @satellite and satellite_in(@line_2.bytes) == @satellite
-  claim epoch_in(@line_1.bytes) == @epoch
-  claim number_in(@line_1.bytes) == @number
+  claim if tle.is_marked_standard(@line_1.bytes) {
+    tle.satellite_in(@line_1.bytes) == @satellite
+      and tle.satellite_in(@line_2.bytes) == @satellite
+      and tle.epoch_in(@line_1.bytes) == @epoch
+      and tle.number_in(@line_1.bytes) == @number
+  } else {
+    satellite_in(@line_1.bytes) == @satellite
+      and satellite_in(@line_2.bytes) == @satellite
+      and epoch_in(@line_1.bytes) == @epoch
+      and number_in(@line_1.bytes) == @number
+  }
 
-// The format, as README.md gives it. The limit on a line's size is kept where the line is read.
+pub fn ElementSet.is_standard(self) -> Bool { tle.is_standard(@line_1) }
+
+// The formats, as README.md gives them. The limit on a line's size is kept where the line is read.
 pub spec fn is_well_formed(line_1: [u8], line_2: [u8]) -> Bool {
+  if not tle.is_marked_standard(line_1) { return is_in_own_form(line_1, line_2) }
+  ends_with_check_digit(line_1)
+    and ends_with_check_digit(line_2)
+    and tle.is_well_formed(line_1, line_2)
+}
+
+pub spec fn is_in_own_form(line_1: [u8], line_2: [u8]) -> Bool {
   is_line(line_1, "1")
     and line_1.word_list().size == 5
     and is_line(line_2, "2")
@@ -90,7 +109,7 @@ pub spec fn ends_with_check_digit(line: [u8]) -> Bool {
   Int(last) - '0' == digits_and_minus_signs(line[..line.size - 1]) % 10
 }
 
-spec fn digits_and_minus_signs(text: [u8]) -> Int {
+pub spec fn digits_and_minus_signs(text: [u8]) -> Int {
   text.sum(byte => if '0' <= byte <= '9' { Int(byte) - '0' } else { 0 })
     + text.count(byte => byte == '-')
 }
@@ -99,15 +118,21 @@ fn has_right_check_digit(line: [u8]) -> Bool {
   claim result == ends_with_check_digit(line)
 
   last = line.last() else return false
+  Int(last) == '0' + check_digit(line[..line.size - 1])
+}
+
+pub fn check_digit(text: [u8]) -> Int {
+  claim result == digits_and_minus_signs(text) % 10
+
   var sum = 0
-  for at, byte in line[..line.size - 1] {
-    invariant sum == digits_and_minus_signs(line[..at])
+  for at, byte in text {
+    invariant sum == digits_and_minus_signs(text[..at])
 
     if byte is '0'..='9' { sum += byte - '0' }
     if byte == '-' { sum += 1 }
   }
 
-  Int(last) == '0' + sum % 10
+  sum % 10
 }
 
 pub fn parse(line_1: [u8], line_2: [u8]) -> ElementSet fails Invalid {
@@ -119,6 +144,8 @@ pub fn parse(line_1: [u8], line_2: [u8]) -> ElementSet fails Invalid {
   // Check digits come first, since damage on the way can make any other field look wrong.
   if not has_right_check_digit(line_1) { fail Invalid { field: :check_digit_1 } }
   if not has_right_check_digit(line_2) { fail Invalid { field: :check_digit_2 } }
+  if tle.is_standard(line_1) { return parse_standard(line_1, line_2) }
+
   text_1 = printable(line_1) else fail Invalid { field: :line_1 }
   text_2 = printable(line_2) else fail Invalid { field: :line_2 }
 
@@ -142,6 +169,14 @@ pub fn parse(line_1: [u8], line_2: [u8]) -> ElementSet fails Invalid {
   }
 }
 
+fn parse_standard(line_1: [u8], line_2: [u8]) -> ElementSet fails Invalid {
+  proved require tle.is_marked_standard(line_1)
+  proved require ends_with_check_digit(line_1) and ends_with_check_digit(line_2)
+
+  tle.Heading { satellite, epoch, number } = tle.parse(line_1, line_2)
+  ElementSet { satellite, epoch, number, line_1: line_1.utf8_lossy(), line_2: line_2.utf8_lossy() }
+}
+
 fn parse_epoch(word: Str) -> Epoch? {
   claim result == epoch_of(word.bytes)
 
@@ -162,8 +197,11 @@ fn is_leap_second(timestamp: [u8]) -> Bool { timestamp.slice(17, 19) == "60" }
 
 pub fn parse_satellite(word: [u8]) -> Satellite? { Satellite.of(try word.parse_digits(10)) }
 
-// The satellite that a line names, whatever else is wrong with it.
-pub fn satellite_named_in(line: [u8]) -> Satellite? { parse_satellite(try line.words().get(1)) }
+// The satellite that a set names, whatever else is wrong with it.
+pub fn satellite_named_in(line_1: [u8]) -> Satellite? {
+  if tle.is_standard(line_1) { return tle.satellite_named_in(line_1) }
+  parse_satellite(try line_1.words().get(1))
+}
 
 // Stations are sent these lines, so a control character in one could pass for a line break.
 fn printable(line: [u8]) -> Str? {

@@ -6,7 +6,7 @@ import server/scenarios {
   checkpoint, kill, move_clock, power_loss, send_sigterm, set_disk_fault, start, wait, write_bytes,
 }
 import ./model { Model, offer, Offers, Orbit, Request, Sent }
-import ./samples { push_request, Sample, sample, split_point, with_check_digit }
+import ./samples { push_request, Sample, sample, set_a, set_b, split_point, Tle, with_check_digit }
 
 with scenarios
 
@@ -416,6 +416,125 @@ test "sets that are pushed while a checkpoint is being written are kept" {
     set_disk_fault(:ok)
     restart(each(Stop.all))
     expect since("0") == "{lines_of(originals[updates.size..] + updates)}END\n"
+  })
+}
+
+// ## Standard sets
+
+fn with_relay_in_january(scenario: fn()) {
+  with_relay(() => {
+    set_clock("2027-01-07T12:00:00Z")
+    scenario()
+  })
+}
+
+fn push_standard(sets: [Tle]) -> Text {
+  call("tracker", "PUSH {sets.size}\n{sets.map(set => set.lines()).join("")}")
+}
+
+const a_in_own_form = "1 25544 2008-09-20T12:25:40.104192Z 292 8\n"
+  + "2 25544 51.6416 247.4627 0006703 130.5360 325.0288 15.72125391 56353 -.00002182 00000-0 -11606-4 2\n"
+
+const b_in_own_form = "1 182345 2026-12-31T23:59:59.999136Z 7 0\n"
+  + "2 182345 0.0412 75.1000 0001500 9.0000 360.0000 1.00270000 12 .00000000 00000+0 00000+0 2\n"
+
+fn expect_a_is_served() {
+  expect pull("25544") == "{a_in_own_form}END\n"
+  expect since("0") == "{a_in_own_form}END\n"
+}
+
+test "a standard set is stored, is the same set in either form, and lasts through restarts" {
+  with_relay_in_january(() => {
+    expect push_standard([set_a]) == "STORED 25544\n"
+    expect_a_is_served()
+    for lines in [a_in_own_form, set_a.lines()] {
+      expect call("tracker", "PUSH 1\n{lines}")
+        == "REFUSED 25544 epoch,element-number not-advanced\n"
+    }
+
+    restart(:killed)
+    expect_a_is_served()
+    wait(2h)
+    restart(:terminated)
+    expect_a_is_served()
+  })
+}
+
+test "a standard set's satellite may have a letter, or leading zeros or spaces" {
+  with_relay_in_january(() => {
+    expect push_standard([set_b]) == "STORED 182345\n"
+    expect pull("182345") == "{b_in_own_form}END\n"
+
+    expect push_standard([set_a.with_satellite("Z9999")]) == "STORED 339999\n"
+    expect push_standard([set_a.with_text(1, 3, "00005").with_text(2, 3, "    5")]) == "STORED 5\n"
+    for satellite in ["I0001", "00000"] {
+      expect push_standard([set_a.with_satellite(satellite)]) == "REFUSED ? satellite invalid\n"
+    }
+  })
+}
+
+test "a standard set's epoch is a day of a year from 1957 to 2056" {
+  with_relay_in_january(() => {
+    shown = [
+      ("57277.81000000", "1957-10-04T19:26:24.000000Z"),
+      ("00366.50000000", "2000-12-31T12:00:00.000000Z"),
+      ("24 60.00000000", "2024-02-29T00:00:00.000000Z"),
+      ("69365.99999999", "1969-12-31T23:59:59.999136Z"),
+    ]
+
+    for i, (written, epoch) in shown {
+      satellite = i + 1
+      expect push_standard([set_a.with_satellite(satellite.zero_pad(5)).with_epoch(written)])
+        == "STORED {satellite}\n"
+      expect pull("{satellite}").lines()[0] == with_check_digit("1 {satellite} {epoch} 292")
+    }
+
+    for epoch in ["26366.00000000", "26000.50000000"] {
+      expect push_standard([set_a.with_epoch(epoch)]) == "REFUSED 25544 epoch invalid\n"
+    }
+
+    expect push_standard([set_a.with_epoch("56001.00000000")])
+      == "REFUSED 25544 epoch too-far-ahead\n"
+  })
+}
+
+test "a faulty standard set is refused and logged, with its satellite and the field that failed" {
+  with_relay_in_january(() => {
+    faults = [
+      ("check-digit-1", Tle { ..set_a, line_1: set_a.line_1[..68] + "8" }),
+      ("line-1", Tle { ..set_a, line_1: set_a.line_1.replace("98067A ", "98067A") }),
+      ("line-2", set_a.with_text(2, 27, "O006703")),
+      ("line-2", set_a.with_text(2, 9, "51.6416 ")),
+      ("line-2", Tle { ..set_a, line_2: "2 25544 51.64 8" }),
+      ("satellite", set_a.with_text(2, 3, "25545")),
+      ("element-number", set_a.with_number("    ")),
+      ("elements", set_a.with_text(2, 9, "180.0001")),
+      ("elements", set_a.with_text(2, 53, " 0.00000000")),
+    ]
+
+    before = checkpoint()
+    expect push_standard(faults.map(((_, set)) => set))
+      == faults.map(((field, _)) => "REFUSED 25544 {field} invalid\n").join("")
+    expect before.log_lines() == faults.map(((field, _)) => {
+      "warn: push refused satellite=\"25544\" field=\"{field}\" problem=\"invalid\" tracker=\"127.0.0.1\""
+    })
+
+    expect pull("25544") == "NONE 25544\nEND\n"
+    expect push_standard([set_a.with_text(2, 9, "180.0000")]) == "STORED 25544\n"
+  })
+}
+
+test "a standard set's check digits are its lines' last characters, and are looked at first" {
+  with_relay_in_january(() => {
+    expect push_standard([
+      Tle { ..set_b, line_1: set_b.line_1 + " " },
+      Tle { line_1: "1 J2345U 4", line_2: set_b.line_2[..68] + "4" },
+      Tle { line_1: "1 J2345U 5", line_2: set_b.line_2[..68] + "4" },
+      Tle { ..set_b, line_1: "1 J2345U 5" },
+    ])
+      == ["check-digit-1", "check-digit-1", "check-digit-2", "line-1"]
+        .map(field => "REFUSED 182345 {field} invalid\n")
+        .join("")
   })
 }
 

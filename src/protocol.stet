@@ -1,7 +1,9 @@
 // The words of requests and replies, which README.md describes.
 import ./catalog { Point, Position, RunId }
 import ./element_set { ElementSet, Satellite }
+import ./own_form
 import ./relay { News, Refusal }
+import ./tle
 
 // The most sets in one request or one reply.
 pub const max_sets = 1_000
@@ -106,8 +108,15 @@ pub fn push_reply(outcome: Outcome) -> Text {
   "REFUSED {outcome.satellite_word()} {field} {problem}\n"
 }
 
-// What a station is sent for a set, which is the two lines that its tracker pushed.
-spec fn as_sent(set: ElementSet) -> [u8] { set.line_1.bytes + "\n" + set.line_2.bytes + "\n" }
+// What a station is sent for a set, which is the two lines that its tracker pushed, unless they're
+// a standard set.
+spec fn as_sent(set: ElementSet) -> [u8] {
+  if tle.is_marked_standard(set.line_1) {
+    own_form.line_1_for(set) + "\n" + own_form.line_2_for(set) + "\n"
+  } else {
+    set.line_1.bytes + "\n" + set.line_2.bytes + "\n"
+  }
+}
 
 spec fn pull_entry(satellite: Satellite, found: ElementSet?) -> [u8] {
   if found is some(set) { as_sent(set) } else { "NONE {satellite}\n" }
@@ -147,4 +156,8 @@ pub fn since_reply(found: News?) -> Text {
   reply + (if page.has_more { "MORE " } else { "END " }) + point_word(next) + "\n"
 }
 
-fn lines_of(set: ElementSet) -> Text { "{set.line_1}\n{set.line_2}\n" }
+fn lines_of(set: ElementSet) -> Text {
+  if not set.is_standard() { return "{set.line_1}\n{set.line_2}\n" }
+  (line_1, line_2) = own_form.convert(set)
+  "{line_1}\n{line_2}\n"
+}

@@ -7,7 +7,7 @@ import ./element_set { Epoch, Invalid, Satellite }
 
 // No set in the relay's own form has one of these letters in its first line.
 pub fn is_standard(line_1: [u8]) -> Bool {
-  claim result == (line_1.size >= 8 and "UCS".has(line_1[7]))
+  claim result == is_marked_standard(line_1)
 
   line_1.get(7) is some('U' | 'C' | 'S')
 }
@@ -15,11 +15,97 @@ pub fn is_standard(line_1: [u8]) -> Bool {
 // What a set is filed and judged by.
 pub data Heading { satellite: Satellite, epoch: Epoch, number: Int }
 
+pub spec fn is_marked_standard(line_1: [u8]) -> Bool {
+  line_1.size >= 8 and (line_1[7] == 'U' or line_1[7] == 'C' or line_1[7] == 'S')
+}
+
+// The format, as README.md gives it.
+pub spec fn is_well_formed(line_1: [u8], line_2: [u8]) -> Bool {
+  has_layout(line_1, "1 ?????x xxxxxxxx ?????????????? ~.99999999 ~99999*9 ~99999*9 9 ????9")
+    and has_layout(line_2, "2 ????? ##9.9999 ##9.9999 9999999 ##9.9999 ##9.9999 #9.99999999####99")
+    and satellite_in(line_1) is some(satellite)
+    and satellite >= 1
+    and satellite_in(line_2) == satellite
+    and epoch_in(line_1) is not none
+    and number_in(line_1) is not none
+    and is_angle_up_to(columns(line_2, 9, 16), 180)
+    and is_angle_up_to(columns(line_2, 18, 25), 360)
+    and is_angle_up_to(columns(line_2, 35, 42), 360)
+    and is_angle_up_to(columns(line_2, 44, 51), 360)
+    and any digit in columns(line_2, 53, 63) { '1' <= digit <= '9' }
+}
+
+spec fn has_layout(line: [u8], layout: [u8]) -> Bool {
+  line.size == layout.size and every at in 0..line.size { suits_layout_at(line, layout, at) }
+}
+
+spec fn suits_layout_at(line: [u8], layout: [u8], at: Int) -> Bool {
+  byte = line.get(at) else return false
+  mark = layout.get(at) else return false
+  follows_a_digit = layout.get(at - 1) == '#' and line.get(at - 1) != ' '
+  match mark {
+    '?' => true
+    'x' => ' ' <= byte <= '~'
+    '9' => '0' <= byte <= '9'
+    '#' => '0' <= byte <= '9' or (byte == ' ' and not follows_a_digit)
+    '*' => byte == '+' or byte == '-'
+    '~' => byte == '+' or byte == '-' or byte == ' '
+    else => byte == mark
+  }
+}
+
+// These count from 1 and include the last, as the standard does.
+spec fn columns(line: [u8], first: Int, last: Int) -> [u8] {
+  if 1 <= first <= last <= line.size { line[first - 1..last] } else { [] }
+}
+
+spec fn padded_value(field: [u8]) -> Int? { field.trim_start_chars(" ").parse_digits(10) }
+
+pub spec fn satellite_in(line: [u8]) -> Int? {
+  letter = try columns(line, 3, 7).first()
+  if not 'A' <= letter <= 'Z' { return padded_value(columns(line, 3, 7)) }
+  if letter == 'I' or letter == 'O' { return none }
+  skipped = if letter > 'O' { 2 } else if letter > 'I' { 1 } else { 0 }
+  (10 + Int(letter) - 'A' - skipped) * 10_000 + try columns(line, 4, 7).parse_digits(10)
+}
+
+// From 1957 to 2056, every fourth year is a leap year.
+pub spec fn epoch_in(line_1: [u8]) -> Epoch? {
+  short_year = try columns(line_1, 19, 20).parse_digits(10)
+  day = try padded_value(columns(line_1, 21, 23))
+  fraction = try columns(line_1, 25, 32).parse_digits(10)
+  year = if short_year < 57 { 2000 + short_year } else { 1900 + short_year }
+  if columns(line_1, 24, 24) != "." or year > 2056 or fraction >= 100_000_000 { return none }
+  if not 1 <= day <= (if year % 4 == 0 { 366 } else { 365 }) { return none }
+
+  days_since_1957 = (year - 1957) * 365 + (year - 1957) / 4 + day - 1
+  micros = fraction * 86_400_000_000 / 100_000_000
+  Epoch {
+    seconds: -410_227_200 + days_since_1957 * 86_400 + micros / 1_000_000,
+    micros: micros % 1_000_000,
+  }
+}
+
+pub spec fn number_in(line_1: [u8]) -> Int? { padded_value(columns(line_1, 65, 68)) }
+
+spec fn is_angle_up_to(angle: [u8], degrees: Int) -> Bool {
+  padded_value(columns(angle, 1, 3)) is some(whole)
+    and columns(angle, 5, 8).parse_digits(10) is some(places)
+    and whole * 10_000 + places <= degrees * 10_000
+}
+
 // These are README.md's, with `?` for the fields that a refusal names by themselves.
 const layout_1 = "1 ?????x xxxxxxxx ?????????????? ~.99999999 ~99999*9 ~99999*9 9 ????9"
 const layout_2 = "2 ????? ##9.9999 ##9.9999 9999999 ##9.9999 ##9.9999 #9.99999999####99"
 
 pub fn parse(line_1: [u8], line_2: [u8]) -> Heading fails Invalid {
+  claim succeeds == is_well_formed(line_1, line_2)
+  claim if succeeds {
+    satellite_in(line_1) == result.satellite
+      and epoch_in(line_1) == result.epoch
+      and number_in(line_1) == result.number
+  }
+
   if not fits(line_1, layout_1) { fail Invalid { field: :line_1 } }
   if not fits(line_2, layout_2) { fail Invalid { field: :line_2 } }
 
@@ -102,4 +188,40 @@ fn is_at_most(angle: [u8], degrees: Int) -> Bool {
 
   parse_padded(angle[..3]) is some(whole)
     and (whole < degrees or (whole == degrees and angle[4..].parse_digits(10) == 0))
+}
+
+// The seven fields that follow line 2's satellite, and the three in line 1's columns 34 to 61.
+pub spec fn elements_in(line_1: [u8], line_2: [u8]) -> [[u8]] {
+  [
+    columns(line_2, 9, 16).trim_start_chars(" "),
+    columns(line_2, 18, 25).trim_start_chars(" "),
+    columns(line_2, 27, 33).trim_start_chars(" "),
+    columns(line_2, 35, 42).trim_start_chars(" "),
+    columns(line_2, 44, 51).trim_start_chars(" "),
+    columns(line_2, 53, 63).trim_start_chars(" "),
+    columns(line_2, 64, 68).trim_start_chars(" "),
+    columns(line_1, 34, 43).trim_start_chars(" "),
+    columns(line_1, 45, 52).trim_start_chars(" "),
+    columns(line_1, 54, 61).trim_start_chars(" "),
+  ]
+}
+
+// Each is as it was written, but without its leading spaces.
+pub fn elements(line_1: Str, line_2: Str) -> List<Str> {
+  proved require is_well_formed(line_1, line_2)
+
+  fields = [
+    line_2[8..16],   // inclination
+    line_2[17..25],  // node
+    line_2[26..33],  // eccentricity
+    line_2[34..42],  // perigee
+    line_2[43..51],  // anomaly
+    line_2[52..63],  // mean motion
+    line_2[63..68],  // revolution
+    line_1[33..43],  // the mean motion's first derivative
+    line_1[44..52],  // its second derivative
+    line_1[53..61],  // drag
+  ]
+
+  fields.map(field => field.trim_start_chars(" "))
 }

@@ -174,6 +174,8 @@ test "a pull may name 1,000 satellites, and no more" {
   with_relay(() => {
     expect pull(" 999999999".repeat(1_000)) == "NONE 999999999\n".repeat(1_000) + "END\n"
     expect pull(" 5".repeat(1_001)) == "ERROR bad-request\n"
+    expect pull_tle(" 999999999".repeat(1_000)) == "NONE 999999999\n".repeat(1_000) + "END\n"
+    expect pull_tle(" 5".repeat(1_001)) == "ERROR bad-request\n"
   })
 }
 
@@ -432,6 +434,14 @@ fn push_standard(sets: [Tle]) -> Text {
   call("tracker", "PUSH {sets.size}\n{sets.map(set => set.lines()).join("")}")
 }
 
+fn pull_tle(satellites: Str) -> Text { call("station", "PULL-TLE {satellites}\n") }
+
+// The reply without the point at its end, and that point.
+fn since_tle(point: Str) -> (Text, Text) {
+  (page, next) = split_point(call("station", "SINCE-TLE {point}\n"))
+  (page, next else panic("no point was given"))
+}
+
 const a_in_own_form = "1 25544 2008-09-20T12:25:40.104192Z 292 8\n"
   + "2 25544 51.6416 247.4627 0006703 130.5360 325.0288 15.72125391 56353 -.00002182 00000-0 -11606-4 2\n"
 
@@ -439,6 +449,8 @@ const b_in_own_form = "1 182345 2026-12-31T23:59:59.999136Z 7 0\n"
   + "2 182345 0.0412 75.1000 0001500 9.0000 360.0000 1.00270000 12 .00000000 00000+0 00000+0 2\n"
 
 fn expect_a_is_served() {
+  expect pull_tle("25544 43013") == "{set_a.lines()}NONE 43013\nEND\n"
+  expect since_tle("0").0 == "{set_a.lines()}END\n"
   expect pull("25544") == "{a_in_own_form}END\n"
   expect since("0") == "{a_in_own_form}END\n"
 }
@@ -463,6 +475,7 @@ test "a standard set is stored, is the same set in either form, and lasts throug
 test "a standard set's satellite may have a letter, or leading zeros or spaces" {
   with_relay_in_january(() => {
     expect push_standard([set_b]) == "STORED 182345\n"
+    expect pull_tle("182345") == "{set_b.lines()}END\n"
     expect pull("182345") == "{b_in_own_form}END\n"
 
     expect push_standard([set_a.with_satellite("Z9999")]) == "STORED 339999\n"
@@ -520,6 +533,7 @@ test "a faulty standard set is refused and logged, with its satellite and the fi
     })
 
     expect pull("25544") == "NONE 25544\nEND\n"
+    expect pull_tle("25544") == "NONE 25544\nEND\n"
     expect push_standard([set_a.with_text(2, 9, "180.0000")]) == "STORED 25544\n"
   })
 }
@@ -535,6 +549,52 @@ test "a standard set's check digits are its lines' last characters, and are look
       == ["check-digit-1", "check-digit-1", "check-digit-2", "line-1"]
         .map(field => "REFUSED 182345 {field} invalid\n")
         .join("")
+  })
+}
+
+test "a set in either form replaces one in the other, and the older one is never served" {
+  with_relay_in_january(() => {
+    expect push_standard([set_a]) == "STORED 25544\n"
+    line_2 = "2 25544 51.64 8\n"
+    expect call("tracker", "PUSH 1\n1 25544 2008-09-20T12:25:40.104192Z 293 9\n{line_2}")
+      == "REFUSED 25544 epoch not-advanced\n"
+    expect call("tracker", "PUSH 1\n1 25544 2008-09-20T12:25:40.104193Z 293 0\n{line_2}")
+      == "STORED 25544\n"
+    expect pull_tle("25544") == "NO-TLE 25544\nEND\n"
+    restart(each(Stop.all))
+    expect pull_tle("25544") == "NO-TLE 25544\nEND\n"
+
+    expect push_standard([set_a.with_epoch("08264.51782529")])
+      == "REFUSED 25544 element-number not-advanced\n"
+    newer = Tle {
+      ..set_a,
+      line_1: "1 25544U 98067A   08264.51782529 -.00002182  00000-0 -11606-4 0  2940",
+    }
+
+    expect push_standard([newer]) == "STORED 25544\n"
+    expect pull_tle("25544") == "{newer.lines()}END\n"
+    expect pull("25544").lines()[0] == "1 25544 2008-09-20T12:25:40.105056Z 294 0"
+  })
+}
+
+test "one push may mix both forms, and each kind of SINCE gives its own" {
+  with_relay_in_january(() => {
+    other = "1 7 2026-01-01T00:00:00Z 1 3\n2 7 x 9\n"
+    expect call("tracker", "PUSH 3\n{set_a.lines()}{other}{set_b.lines()}")
+      == "STORED 25544\nSTORED 7\nSTORED 182345\n"
+    (page, point) = since_tle("0")
+    expect page == "{set_a.lines()}NO-TLE 7\n{set_b.lines()}END\n"
+    expect since("0") == "{a_in_own_form}{other}{b_in_own_form}END\n"
+    expect since(point) == "END\n" and point_after(point) == point
+    expect call("station", "SINCE-TLE nonsense\n") == "UNKNOWN-POINT\n"
+  })
+}
+
+test "a standard set's element number doesn't wrap after 9999" {
+  with_relay_in_january(() => {
+    later = set_a.with_epoch("08265.00000000")
+    expect push_standard([set_a.with_number("9999"), later.with_number("   0")])
+      == "STORED 25544\nREFUSED 25544 element-number not-advanced\n"
   })
 }
 
@@ -920,6 +980,8 @@ test "on old data and a full disk, pulls are served, and points wait until they 
     start([])
     expect pull("1") == "{sample(1, 1, 1).lines()}END\n"
     expect since("0") == "ERROR unavailable\n"
+    expect pull_tle("1") == "NO-TLE 1\nEND\n"
+    expect call("station", "SINCE-TLE 0\n") == "ERROR unavailable\n"
 
     set_disk_fault(:ok)
     wait(1m)
@@ -1135,6 +1197,10 @@ test "a bad request closes the connection, and what follows it isn't run" {
       "PULL 5 x",
       "SINCE",
       "SINCE 0 0",
+      "PULL-TLE",
+      "PULL-TLE J2345",
+      "SINCE-TLE",
+      "SINCE-TLE 0 0",
     )
     reply = write_bytes("stranger", "{request}\n{push_request([sample(5, 1, 1)])}", 1s)
     expect reply.bytes() == "ERROR bad-request\n" and reply.is_closed()

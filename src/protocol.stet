@@ -10,9 +10,12 @@ pub const max_sets = 1_000
 
 pub type SetCount = Int where 1 <= it <= max_sets
 
+// The form that a station asks for its sets in.
+pub type Form = own | standard
+
 // The first line of a request. A push goes on with two lines for each set. A SINCE has no point if
 // its word isn't one.
-pub type Request = push(SetCount) | pull(List<Satellite>) | since(Point?)
+pub type Request = push(SetCount) | pull(List<Satellite>, Form) | since(Point?, Form)
 
 pub fn parse_request(line: Str) -> Request? {
   // A request is carried out for what the client wrote.
@@ -20,17 +23,21 @@ pub fn parse_request(line: Str) -> Request? {
     written = line.bytes.word_list()
     match request {
       :push(count) => are_words_of(written, "PUSH", [count])
-      :pull(satellites) => are_words_of(written, "PULL", satellites)
-      :since(point) =>
-        written.size == 2 and written[0] == "SINCE" and point == parse_point(written[1])
+      :pull(satellites, :own) => are_words_of(written, "PULL", satellites)
+      :pull(satellites, :standard) => are_words_of(written, "PULL-TLE", satellites)
+      :since(point, form) => written.size == 2
+        and written[0] == (if form == :own { "SINCE" } else { "SINCE-TLE" })
+        and point == parse_point(written[1])
     }
   }
 
   words = line.words().list()
   match words {
     ["PUSH", count] => :push(try SetCount.of(try count.parse_digits(10)))
-    ["PULL", _, ..] => :pull(try parse_satellites(words[1..]))
-    ["SINCE", point] => :since(parse_point(point))
+    ["PULL", _, ..] => :pull(try parse_satellites(words[1..]), :own)
+    ["PULL-TLE", _, ..] => :pull(try parse_satellites(words[1..]), :standard)
+    ["SINCE", point] => :since(parse_point(point), :own)
+    ["SINCE-TLE", point] => :since(parse_point(point), :standard)
     else => none
   }
 }
@@ -108,56 +115,70 @@ pub fn push_reply(outcome: Outcome) -> Text {
   "REFUSED {outcome.satellite_word()} {field} {problem}\n"
 }
 
-// What a station is sent for a set, which is the two lines that its tracker pushed, unless they're
-// a standard set.
-spec fn as_sent(set: ElementSet) -> [u8] {
-  if tle.is_marked_standard(set.line_1) {
-    own_form.line_1_for(set) + "\n" + own_form.line_2_for(set) + "\n"
-  } else {
-    set.line_1.bytes + "\n" + set.line_2.bytes + "\n"
+// What a station that asked for this form is sent for a set.
+spec fn as_sent(set: ElementSet, form: Form) -> [u8] {
+  as_pushed = set.line_1.bytes + "\n" + set.line_2.bytes + "\n"
+  match (form, tle.is_marked_standard(set.line_1)) {
+    (:own, false) | (:standard, true) => as_pushed
+    (:own, true) => own_form.line_1_for(set) + "\n" + own_form.line_2_for(set) + "\n"
+    (:standard, false) => "NO-TLE {set.satellite}\n"
   }
 }
 
-spec fn pull_entry(satellite: Satellite, found: ElementSet?) -> [u8] {
-  if found is some(set) { as_sent(set) } else { "NONE {satellite}\n" }
+spec fn pull_entry(satellite: Satellite, found: ElementSet?, form: Form) -> [u8] {
+  if found is some(set) { as_sent(set, form) } else { "NONE {satellite}\n" }
 }
 
-pub spec fn is_pull_reply(reply: [u8], satellites: [Satellite], sets: [ElementSet?]) -> Bool {
+pub spec fn is_pull_reply(
+  reply: [u8],
+  satellites: [Satellite],
+  sets: [ElementSet?],
+  form: Form,
+) -> Bool {
   sets.size == satellites.size
     and reply
-      == range_list(0, sets.size).flat_map(i => pull_entry(satellites[i], sets[i])) + "END\n"
+      == range_list(0, sets.size).flat_map(i => pull_entry(satellites[i], sets[i], form)) + "END\n"
 }
 
-pub spec fn is_since_reply(reply: [u8], found: News?) -> Bool {
+pub spec fn is_since_reply(reply: [u8], found: News?, form: Form) -> Bool {
   News { page, next } = found else return reply == "UNKNOWN-POINT\n"
   ending = if page.has_more { "MORE " } else { "END " }
   reply
-    == page.changes.flat_map(change => as_sent(change.set)) + ending + point_word(next).bytes + "\n"
+    == page.changes.flat_map(change => as_sent(change.set, form))
+      + ending
+      + point_word(next).bytes
+      + "\n"
 }
 
-pub fn pull_reply(satellites: [Satellite], sets: [ElementSet?]) -> Text {
+pub fn pull_reply(satellites: [Satellite], sets: [ElementSet?], form: Form) -> Text {
   require sets.size == satellites.size
-  claim is_pull_reply(result, satellites, sets)
+  claim is_pull_reply(result, satellites, sets, form)
 
   var reply = ""
   for i, found in sets {
-    reply.add(if found is some(set) { lines_of(set) } else { "NONE {satellites[i]}\n" })
+    reply.add(if found is some(set) { lines_of(set, form) } else { "NONE {satellites[i]}\n" })
   }
 
   reply + "END\n"
 }
 
-pub fn since_reply(found: News?) -> Text {
-  claim is_since_reply(result, found)
+pub fn since_reply(found: News?, form: Form) -> Text {
+  claim is_since_reply(result, found, form)
 
   News { page, next } = found else return "UNKNOWN-POINT\n"
   var reply = ""
-  for change in page.changes { reply.add(lines_of(change.set)) }
+  for change in page.changes { reply.add(lines_of(change.set, form)) }
   reply + (if page.has_more { "MORE " } else { "END " }) + point_word(next) + "\n"
 }
 
-fn lines_of(set: ElementSet) -> Text {
-  if not set.is_standard() { return "{set.line_1}\n{set.line_2}\n" }
-  (line_1, line_2) = own_form.convert(set)
-  "{line_1}\n{line_2}\n"
+fn lines_of(set: ElementSet, form: Form) -> Text {
+  claim result.bytes == as_sent(set, form)
+
+  if form is :standard and not set.is_standard() { return "NO-TLE {set.satellite}\n" }
+  if form is :own and set.is_standard() {
+    (line_1, line_2) = own_form.convert(set)
+    return "{line_1}\n{line_2}\n"
+  }
+
+  "{set.line_1}\n{set.line_2}\n"
 }

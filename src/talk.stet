@@ -26,7 +26,7 @@ pub fn handle_connection(edit connection: listener.Connection) {
 
     // After a bad request there's no telling where the next one begins, so the connection ends.
     request = protocol.parse_request(line) else return connection.send("ERROR bad-request\n")
-    if request is :since(some(_)) and not Relay.prepare_points() {
+    if request is :since(some(_), _) and not Relay.prepare_points() {
       return connection.send("ERROR unavailable\n")
     }
 
@@ -41,19 +41,19 @@ pub fn handle_connection(edit connection: listener.Connection) {
 
 fn carry_out(edit connection: listener.Connection, request: Request) -> Text {
   // A reply shows what the catalog answered during this request, and to the same question.
-  claim if succeeds and request is :pull(satellites) {
+  claim if succeeds and request is :pull(satellites, form) {
     any Relay.pull(asked) returned sets {
-      asked == satellites and protocol.is_pull_reply(result, satellites, sets)
+      asked == satellites and protocol.is_pull_reply(result, satellites, sets, form)
     }
   }
 
-  claim if succeeds and request is :since(some(point)) {
+  claim if succeeds and request is :since(some(point), form) {
     any Relay.changes_after(asked, max_changes) returned news {
-      asked == point and max_changes == 1_000 and protocol.is_since_reply(result, news)
+      asked == point and max_changes == 1_000 and protocol.is_since_reply(result, news, form)
     }
   }
 
-  claim if succeeds and request is :since(none) { result == "UNKNOWN-POINT\n" }
+  claim if succeeds and request is :since(none, _) { result == "UNKNOWN-POINT\n" }
 
   claim if succeeds and request is :push(count) {
     any read_offers returned offers {
@@ -74,9 +74,10 @@ fn carry_out(edit connection: listener.Connection, request: Request) -> Text {
       for outcome in outcomes { log_if_refused(outcome, connection) }
       outcomes.map(protocol.push_reply).join("")
     }
-    :pull(satellites) => protocol.pull_reply(satellites, Relay.pull(satellites))
-    :since(some(point)) => protocol.since_reply(Relay.changes_after(point, protocol.max_sets))
-    :since(none) => protocol.since_reply(none)
+    :pull(satellites, form) => protocol.pull_reply(satellites, Relay.pull(satellites), form)
+    :since(some(point), form) =>
+      protocol.since_reply(Relay.changes_after(point, protocol.max_sets), form)
+    :since(none, form) => protocol.since_reply(none, form)
   }
 }
 

@@ -1006,6 +1006,26 @@ test "whatever fails at the first start on old data, a point that's given goes o
   })
 }
 
+// ## Data from before standard sets
+
+// The build before them stored satellites 1 to 999 here, and gave this point for SINCE 0.
+const old_999_sets = embed "old_data/999_sets/"
+const point_after_999 = "819087882429923659-999"
+
+test "earlier data opens with its points, and NO-TLE counts toward a page" {
+  with_relay_in_january(() => {
+    start_on(old_999_sets)
+    satellites = List.filled_by(999, i => i + 1)
+    expect since("0") == "{lines_of(first_sets(satellites))}END\n"
+    expect push_standard([set_a]) + push_standard([set_b]) == "STORED 25544\nSTORED 182345\n"
+    expect since_tle(point_after_999).0 == "{set_a.lines()}{set_b.lines()}END\n"
+
+    (page, next) = since_tle("0")
+    expect page == "{satellites.map(each => "NO-TLE {each}\n").join("")}{set_a.lines()}MORE\n"
+    expect since(next) == "{b_in_own_form}END\n"
+  })
+}
+
 // ## Against a model
 
 type Step = ask(Request) | stop(Stop)

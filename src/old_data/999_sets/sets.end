@@ -1,0 +1,2 @@
+
+3833873437 82214 1001 1 15

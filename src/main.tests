@@ -1068,7 +1068,9 @@ fn fill_past_a_page() -> Expected {
 test "the relay answers as the model does, through any restarts" (steps: Steps) {
   with_relay(() => {
     var expected = Expected {}
+    mixed: Offers = [offer(1, :standard_next, :ten), offer(2, :afternoon, :huge)]
     expected.check(steps + [:ask(:follow), :ask(:since(0))])
+    expected.check([:ask(:push(mixed)), :ask(:follow_tle), :ask(:pull_tle), :ask(:pull_both)])
   })
 }
 
@@ -1191,6 +1193,14 @@ test "whatever fails, racing trackers and a station still have a sequential expl
     [:push_one(1, :morning, :ten), :push_one(2, :morning, :nine)],
     [:push_one(1, :noon, :nine), :push_one(1, :afternoon, :huge)],
     [:pull_both, :follow, :follow],
+  ]))
+}
+
+test "whatever fails, so do trackers and stations that use different forms" {
+  with_relay(() => expect_explained_whatever_fails(Expected {}, [
+    [:push_one(1, :standard_noon, :nine), :push_one(2, :standard_next, :ten)],
+    [:push([offer(1, :just_after, :ten), offer(2, :noon, :nine)])],
+    [:pull_tle, :follow_tle, :pull_both, :follow],
   ]))
 }
 

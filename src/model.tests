@@ -1,20 +1,25 @@
 // A slow, obvious relay, written from SPEC.md and README.md. It calls none of the real one's code.
-import ./samples { split_point, with_check_digit }
+import ./samples { set_b, split_point, with_check_digit }
 
 // With so few values, generated requests often name the same satellite, or tie.
 pub type Satellite = Int where 1 <= it <= 2
 
 // A later epoch has a higher rank. Their spellings would sort in another order. A scene begins on
-// 1 March 2027, so only the last is more than 14 days ahead.
-pub table Epoch | spelling: Str                 | rank: Int {
-  before_1970   | "1969-12-31T23:59:59.999999Z" | 0
-  morning       | "2027-01-08T00:30:00+13:00"   | 1
-  noon          | "2027-01-07T12:00:00Z"        | 2
-  noon_in_paris | "2027-01-07T13:00:00+0100"    | 2
-  just_after    | "2027-01-07T12:00:00.000001Z" | 3
-  afternoon     | "2027-01-06T23:30:00-13"      | 4
-  next_week     | "2027-03-08T00:00:00Z"        | 5
-  last          | "9999-12-31T23:59:59Z"        | 6
+// 1 March 2027, so only the last two are more than 14 days ahead. `day` is how a standard set
+// writes an epoch, and is empty for those that are only pushed in the relay's own form.
+pub table Epoch | spelling: Str                 | day: Str         | rank: Int {
+  before_1970   | "1969-12-31T23:59:59.999999Z" | ""               | 0
+  standard_1999 | "1999-12-31T18:00:00.000000Z" | "99365.75000000" | 1
+  morning       | "2027-01-08T00:30:00+13:00"   | ""               | 2
+  noon          | "2027-01-07T12:00:00Z"        | ""               | 3
+  noon_in_paris | "2027-01-07T13:00:00+0100"    | ""               | 3
+  standard_noon | "2027-01-07T12:00:00.000000Z" | "27007.50000000" | 3
+  just_after    | "2027-01-07T12:00:00.000001Z" | ""               | 4
+  standard_next | "2027-01-07T12:00:00.000864Z" | "27  7.50000001" | 5
+  afternoon     | "2027-01-06T23:30:00-13"      | ""               | 6
+  next_week     | "2027-03-08T00:00:00Z"        | ""               | 7
+  standard_last | "2056-12-31T00:00:00.000000Z" | "56366.00000000" | 8
+  last          | "9999-12-31T23:59:59Z"        | ""               | 9
 }
 
 pub table Number | spelling: Str         | rank: Int {
@@ -28,15 +33,38 @@ pub table Number | spelling: Str         | rank: Int {
 
 pub data Orbit { satellite: Int, epoch: Epoch, number: Number }
 
-fn Orbit.line_1(self) -> Text {
-  with_check_digit("1 {@satellite} {@epoch.spelling} {@number.spelling}")
+// An orbit is pushed as a standard set if its epoch and its number can be written in one.
+fn Orbit.is_standard(self) -> Bool { @epoch.day != "" and @number.spelling.size <= 4 }
+
+fn Orbit.as_pushed(self) -> (Text, Text) {
+  if not @is_standard() {
+    return (
+      with_check_digit("1 {@satellite} {@epoch.spelling} {@number.spelling}"),
+      with_check_digit("2 {@satellite} -0.{@epoch.rank} {@number.name}"),
+    )
+  }
+
+  set = set_b.with_satellite(@satellite.zero_pad(5))
+    .with_epoch(@epoch.day)
+    .with_number(@number.spelling.pad_start(4))
+  (set.line_1, set.line_2)
 }
 
-fn Orbit.line_2(self) -> Text {
-  with_check_digit("2 {@satellite} -0.{@epoch.rank} {@number.name}")
+pub fn Orbit.lines(self) -> Text {
+  (line_1, line_2) = @as_pushed()
+  "{line_1}\n{line_2}\n"
 }
 
-pub fn Orbit.lines(self) -> Text { "{@line_1()}\n{@line_2()}\n" }
+fn Orbit.as_served(self, wants_standard: Bool) -> Text {
+  if wants_standard == @is_standard() { return @lines() }
+  if wants_standard { return "NO-TLE {@satellite}\n" }
+  number = @number.spelling.to_int() else panic("it's a number")
+  elements = "0.0412 75.1000 0001500 9.0000 360.0000 1.00270000 12 .00000000 00000+0 00000+0"
+  with_check_digit("1 {@satellite} {@epoch.spelling} {number}")
+    + "\n"
+    + with_check_digit("2 {@satellite} {elements}")
+    + "\n"
+}
 
 pub type Line = first | second
 
@@ -52,11 +80,11 @@ fn Offer.orbit(self) -> Orbit {
 }
 
 fn Offer.lines(self) -> Text {
-  orbit = @orbit()
+  (line_1, line_2) = @orbit().as_pushed()
   match @damaged {
-    none => orbit.lines()
-    some(:first) => "{with_wrong_digit(orbit.line_1())}\n{orbit.line_2()}\n"
-    some(:second) => "{orbit.line_1()}\n{with_wrong_digit(orbit.line_2())}\n"
+    none => "{line_1}\n{line_2}\n"
+    some(:first) => "{with_wrong_digit(line_1)}\n{line_2}\n"
+    some(:second) => "{line_1}\n{with_wrong_digit(line_2)}\n"
   }
 }
 
@@ -74,15 +102,18 @@ pub type Request =
   | since(Few)   // One of the points that the client has, of which the first is 0.
   | follow       // The point that it was given last.
   | since_stray  // A point that it was never given.
+  | pull_tle
+  | since_tle(Few)
+  | follow_tle
 
 // A request, and the point that it hands back if it's a SINCE.
 pub data Sent { request: Request, point: Text = "" }
 
 pub fn Request.sent_with(self, points: [Text]) -> Sent {
   point = match self {
-    :push_one(_, _, _) | :push(_) | :pull_both => ""
-    :since(i) => points[i % points.size]
-    :follow => points[points.size - 1]
+    :push_one(_, _, _) | :push(_) | :pull_both | :pull_tle => ""
+    :since(i) | :since_tle(i) => points[i % points.size]
+    :follow | :follow_tle => points[points.size - 1]
     :since_stray => "1"
   }
 
@@ -95,6 +126,8 @@ pub fn Sent.text(self) -> Text {
     :push(offers) => "PUSH {offers.size}\n{offers.map(each => each.lines()).join("")}"
     :pull_both => "PULL 1 2\n"
     :since(_) | :follow | :since_stray => "SINCE {@point}\n"
+    :pull_tle => "PULL-TLE 1 2\n"
+    :since_tle(_) | :follow_tle => "SINCE-TLE {@point}\n"
   }
 }
 
@@ -108,8 +141,10 @@ pub fn Model.explains(edit self, sent: Sent, reply: Str) -> Bool {
   match sent.request {
     :push_one(satellite, epoch, number) => reply == @push(offer(satellite, epoch, number))
     :push(offers) => reply == offers.map(each => @push(each)).join("")
-    :pull_both => reply == "{@pull(1)}{@pull(2)}END\n"
-    :since(_) | :follow | :since_stray => @explains_page(sent.point, reply)
+    :pull_both => reply == @pull_both(wants_standard: false)
+    :pull_tle => reply == @pull_both(wants_standard: true)
+    :since(_) | :follow | :since_stray => @explains_page(sent.point, reply, wants_standard: false)
+    :since_tle(_) | :follow_tle => @explains_page(sent.point, reply, wants_standard: true)
   }
 }
 
@@ -125,24 +160,28 @@ fn Model.push(edit self, set: Offer) -> Text {
     return "REFUSED {set.satellite} {failed.join(",")} not-advanced\n"
   }
 
-  if set.epoch == :last { return "REFUSED {set.satellite} epoch too-far-ahead\n" }
+  if set.epoch is :standard_last | :last { return "REFUSED {set.satellite} epoch too-far-ahead\n" }
   @history.push(set.orbit())
   "STORED {set.satellite}\n"
 }
 
-fn Model.pull(self, satellite: Int) -> Text {
+fn Model.pull_both(self, wants_standard: Bool) -> Text {
+  "{@pull(1, wants_standard)}{@pull(2, wants_standard)}END\n"
+}
+
+fn Model.pull(self, satellite: Int, wants_standard: Bool) -> Text {
   set = @history.last_where(each => each.satellite == satellite) else return "NONE {satellite}\n"
-  set.lines()
+  set.as_served(wants_standard)
 }
 
 // The relay may give any word as a point, so long as one word always means the same.
-fn Model.explains_page(edit self, point: Str, reply: Str) -> Bool {
+fn Model.explains_page(edit self, point: Str, reply: Str, wants_standard: Bool) -> Bool {
   seen = @covered.get(point) else return reply == "UNKNOWN-POINT\n"
   var last_place = Map<Int, Int>()
   for i, set in @history { last_place[set.satellite] = i }
   changed = last_place.values().filter(i => i >= seen).sorted()
 
-  sets = changed.first_items(1_000).map(i => @history[i].lines()).join("")
+  sets = changed.first_items(1_000).map(i => @history[i].as_served(wants_standard)).join("")
   (ending, until) = if changed.size > 1_000 {
     ("MORE", changed[999] + 1)
   } else {

@@ -11,9 +11,13 @@ pub fn check(holds: Bool, what: Str) {
 
 pub const longest_line = 256
 
-fn line(body: Str, min_size: Size) -> Text {
+pub fn with_check_digit(body: Str) -> Text {
   sum = body.bytes.sum(byte => Int(byte.to_digit(10) else 0)) + body.count("-")
-  "{body.pad_end(max(min_size - 2, 0))} {sum % 10}\n"
+  "{body}{sum % 10}\n"
+}
+
+fn line(body: Str, min_size: Size) -> Text {
+  with_check_digit("{body.pad_end(max(min_size - 2, 0))} ")
 }
 
 // Each line is padded with spaces to `line_size`.
@@ -59,11 +63,11 @@ pub fn exchange(port: net.Port, requests: [Text]) -> List<Text> {
 
 pub fn ask(port: net.Port, request: Text) -> Text { exchange(port, [request])[0] }
 
-// A reply to SINCE.
+// A reply to SINCE or SINCE-TLE.
 pub data Page { sets: Text, has_more: Bool, point: Text }
 
-pub fn page_since(port: net.Port, point: Str) -> Page {
-  reply = ask(port, "SINCE {point}\n")
+pub fn page_since(port: net.Port, point: Str, request: Str = "SINCE") -> Page {
+  reply = ask(port, "{request} {point}\n")
   last_line = reply.lines().last() else panic("no reply")
   [ending, next] = last_line.words().list() else panic("the reply ended with {last_line}")
   check(ending == "END" or ending == "MORE", "a page ends with END or MORE")

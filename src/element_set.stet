@@ -174,6 +174,7 @@ fn parse_standard(line_1: [u8], line_2: [u8]) -> ElementSet fails Invalid {
   proved require ends_with_check_digit(line_1) and ends_with_check_digit(line_2)
 
   tle.Heading { satellite, epoch, number } = tle.parse(line_1, line_2)
+  proof tle.lines_are_printable(line_1, line_2)
   ElementSet { satellite, epoch, number, line_1: line_1.utf8_lossy(), line_2: line_2.utf8_lossy() }
 }
 

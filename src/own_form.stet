@@ -1,35 +1,63 @@
 // Writes a standard set in the relay's own form. That's done each time that a station asks, so that
 // only the lines that were pushed take up memory and disk.
+part proofs/own_form
+
 import time
 import ./element_set { ElementSet, Epoch }
 import ./tle
 
 pub spec fn line_1_for(set: ElementSet) -> [u8] {
-  epoch = time.timestamp_text(set.epoch.seconds, zero_padded(set.epoch.micros * 1_000, 9)[..6], 0)
-  line_of(["1", decimal(set.satellite), epoch, decimal(set.number)])
+  opaque
+  line_of(["1", signed_decimal(set.satellite), epoch_word(set.epoch), signed_decimal(set.number)])
 }
 
 pub spec fn line_2_for(set: ElementSet) -> [u8] {
-  line_of(["2", decimal(set.satellite)] + tle.elements_in(set.line_1, set.line_2))
+  opaque
+  line_of(["2", signed_decimal(set.satellite)] + tle.elements_in(set.line_1, set.line_2))
+}
+
+// In UTC, with six decimals.
+spec fn epoch_word(epoch: Epoch) -> [u8] {
+  time.timestamp_text(epoch.seconds, zero_padded(epoch.micros * 1_000, 9)[..6], 0)
 }
 
 spec fn line_of(words: [[u8]]) -> [u8] {
-  (words + [decimal(element_set.digits_and_minus_signs(words.join(" ")) % 10)]).join(" ")
+  body = words.join(" ")
+  body + " " + signed_decimal(element_set.digits_and_minus_signs(body) % 10)
 }
 
 pub fn convert(set: ElementSet) -> (Text, Text) {
   proved require set.is_standard()
   claim result.0.bytes == line_1_for(set) and result.1.bytes == line_2_for(set)
 
-  (
-    with_check_digit("1 {set.satellite} {epoch_text(set.epoch)} {set.number}"),
-    with_check_digit("2 {set.satellite} {tle.elements(set.line_1, set.line_2).join(" ")}"),
-  )
+  body_1 = "1 {set.satellite} {epoch_text(set.epoch)} {set.number}"
+  elements = tle.elements(set.line_1, set.line_2)
+  body_2 = "2 {set.satellite} {elements.join(" ")}"
+  spec words_1: [[u8]] = [
+    "1",
+    signed_decimal(set.satellite),
+    epoch_word(set.epoch),
+    signed_decimal(set.number),
+  ]
+  spec fields = tle.elements_in(set.line_1, set.line_2)
+  prove body_1.bytes == words_1.join(" ") by { unfold words_1.join(" ") 4 }
+  prove elements.join(" ").bytes == fields.join(" ")
+  proof join_in_two(["2", signed_decimal(set.satellite)], fields)
+  prove body_2.bytes == (["2", signed_decimal(set.satellite)] + fields).join(" ")
+  (with_check_digit(body_1), with_check_digit(body_2))
 }
 
 // `time.format` would give only three decimals for a whole number of milliseconds.
 fn epoch_text(epoch: Epoch) -> Text {
+  proved require tle.is_from_1957_to_2056(epoch)
+  claim result.bytes == epoch_word(epoch)
+
   time.Timestamp.from_nanos(epoch.seconds * 1_000_000_000 + epoch.micros * 1_000).format_fixed(6)
 }
 
-fn with_check_digit(body: Str) -> Text { "{body} {element_set.check_digit(body)}" }
+fn with_check_digit(body: Str) -> Text {
+  claim result.bytes
+    == body.bytes + " " + signed_decimal(element_set.digits_and_minus_signs(body) % 10)
+
+  "{body} {element_set.check_digit(body)}"
+}

@@ -117,6 +117,7 @@ pub fn push_reply(outcome: Outcome) -> Text {
 
 // What a station that asked for this form is sent for a set.
 spec fn as_sent(set: ElementSet, form: Form) -> [u8] {
+  opaque
   as_pushed = set.line_1.bytes + "\n" + set.line_2.bytes + "\n"
   match (form, tle.is_marked_standard(set.line_1)) {
     (:own, false) | (:standard, true) => as_pushed

@@ -2,6 +2,8 @@
 // `element_set` looks after the check digits, which are the same sum in both forms.
 must not panic
 
+part proofs/tle
+
 import time
 import ./element_set { Epoch, Invalid, Satellite }
 
@@ -71,6 +73,8 @@ pub spec fn satellite_in(line: [u8]) -> Int? {
 
 // From 1957 to 2056, every fourth year is a leap year.
 pub spec fn epoch_in(line_1: [u8]) -> Epoch? {
+  claim if result is some(epoch) { is_from_1957_to_2056(epoch) }
+
   short_year = try columns(line_1, 19, 20).parse_digits(10)
   day = try padded_value(columns(line_1, 21, 23))
   fraction = try columns(line_1, 25, 32).parse_digits(10)
@@ -84,6 +88,10 @@ pub spec fn epoch_in(line_1: [u8]) -> Epoch? {
     seconds: -410_227_200 + days_since_1957 * 86_400 + micros / 1_000_000,
     micros: micros % 1_000_000,
   }
+}
+
+pub spec fn is_from_1957_to_2056(epoch: Epoch) -> Bool {
+  -410_227_200 <= epoch.seconds < 2_745_532_800 and 0 <= epoch.micros < 1_000_000
 }
 
 pub spec fn number_in(line_1: [u8]) -> Int? { padded_value(columns(line_1, 65, 68)) }
@@ -111,15 +119,19 @@ pub fn parse(line_1: [u8], line_2: [u8]) -> Heading fails Invalid {
 
   satellite = satellite_named_in(line_1) else fail Invalid { field: :satellite }
   if satellite_named_in(line_2) != satellite { fail Invalid { field: :satellite } }
-  epoch = parse_epoch(line_1[18..32]) else fail Invalid { field: :epoch }
+  epoch = parse_epoch(line_1) else fail Invalid { field: :epoch }
   number = parse_padded(line_1[64..68]) else fail Invalid { field: :number }
   if not has_elements_in_range(line_2) { fail Invalid { field: :elements } }
   Heading { satellite, epoch, number }
 }
 
 fn fits(line: [u8], layout: [u8]) -> Bool {
+  claim result == has_layout(line, layout)
+
   if line.size != layout.size { return false }
   for at, mark in layout {
+    invariant every earlier in 0..at { suits_layout_at(line, layout, earlier) }
+
     byte = line[at]
     is_leading = at == 0 or layout[at - 1] != '#' or line[at - 1] == ' '
     is_allowed = match mark {
@@ -132,6 +144,7 @@ fn fits(line: [u8], layout: [u8]) -> Bool {
       else => byte == mark
     }
 
+    prove is_allowed == suits_layout_at(line, layout, at)
     if not is_allowed { return false }
   }
 
@@ -143,6 +156,12 @@ const satellite_letters = "ABCDEFGHJKLMNPQRSTUVWXYZ"
 
 // The satellite in columns 3 to 7, whatever else is wrong with the line.
 pub fn satellite_named_in(line: [u8]) -> Satellite? {
+  claim if satellite_in(line) is some(written) and written >= 1 {
+    result == written
+  } else {
+    result is none
+  }
+
   field = try line.slice(2, 7)
   place = satellite_letters.bytes.find(field[0]) else return Satellite.of(try parse_padded(field))
   Satellite.of((10 + place) * 10_000 + try field[1..].parse_digits_max(10, 9_999))
@@ -151,10 +170,11 @@ pub fn satellite_named_in(line: [u8]) -> Satellite? {
 // The last place of a day's fraction is a whole number of microseconds, so an epoch is exact.
 const micros_per_last_place = 864
 
-// Reads YYDDD.FFFFFFFF.
-fn parse_epoch(field: [u8]) -> Epoch? {
-  require field.size == 14
+fn parse_epoch(line_1: [u8]) -> Epoch? {
+  require line_1.size == 69
+  claim result == epoch_in(line_1)
 
+  field = line_1[18..32]  // YYDDD.FFFFFFFF
   short_year = try field[..2].parse_digits_max(10, 99)
   day = try parse_padded(field[2..5])
   fraction = try field[6..].parse_digits_max(10, 99_999_999)
@@ -185,9 +205,11 @@ fn has_elements_in_range(line_2: [u8]) -> Bool {
 // The angle is written as ##9.9999.
 fn is_at_most(angle: [u8], degrees: Int) -> Bool {
   require angle.size == 8
+  claim result == is_angle_up_to(angle, degrees)
 
   parse_padded(angle[..3]) is some(whole)
-    and (whole < degrees or (whole == degrees and angle[4..].parse_digits(10) == 0))
+    and angle[4..].parse_digits(10) is some(places)
+    and (whole, places) <= (degrees, 0)
 }
 
 // The seven fields that follow line 2's satellite, and the three in line 1's columns 34 to 61.
@@ -209,7 +231,9 @@ pub spec fn elements_in(line_1: [u8], line_2: [u8]) -> [[u8]] {
 // Each is as it was written, but without its leading spaces.
 pub fn elements(line_1: Str, line_2: Str) -> List<Str> {
   proved require is_well_formed(line_1, line_2)
+  claim result.size == 10 and every i in 0..10 { result[i].bytes == elements_in(line_1, line_2)[i] }
 
+  proof lines_are_printable(line_1, line_2)
   fields = [
     line_2[8..16],   // inclination
     line_2[17..25],  // node

@@ -1,0 +1,38 @@
+part of tle
+
+pub spec fn is_printable(text: [u8]) -> Bool {
+  every byte in text { ' ' <= byte <= '~' }
+}
+
+proof fn padded_number_is_printable(line: [u8], first: Int, last: Int) {
+  require 1 <= first <= last <= line.size
+  require padded_value(columns(line, first, last)) is not none
+    or columns(line, first, last).parse_digits(10) is not none
+  claim every at in first - 1..last { ' ' <= line[at] <= '~' }
+
+  prove is_printable(columns(line, first, last))
+  prove every at in first - 1..last { line[at] == columns(line, first, last)[at - (first - 1)] }
+}
+
+proof fn satellite_is_printable(line: [u8]) {
+  require line.size == 69, satellite_in(line) is not none
+  claim every at in 2..7 { ' ' <= line[at] <= '~' }
+
+  padded_number_is_printable(line, if 'A' <= line[2] <= 'Z' { 4 } else { 3 }, 7)
+}
+
+// The layouts see to most columns, and the fields that they leave open are all numbers.
+pub proof fn lines_are_printable(line_1: [u8], line_2: [u8]) {
+  require is_well_formed(line_1, line_2)
+  claim is_printable(line_1) and is_printable(line_2)
+
+  satellite_is_printable(line_1)
+  satellite_is_printable(line_2)
+  padded_number_is_printable(line_1, 19, 20)
+  padded_number_is_printable(line_1, 21, 23)
+  padded_number_is_printable(line_1, 25, 32)
+  padded_number_is_printable(line_1, 65, 68)
+  prove line_1[23] == '.'
+  prove every at in 0..69 { ' ' <= line_1[at] <= '~' } by { cases at }
+  prove every at in 0..69 { ' ' <= line_2[at] <= '~' } by { cases at }
+}

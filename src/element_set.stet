@@ -91,7 +91,7 @@ pub spec fn satellite_in(line: [u8]) -> Int? { (try line.word_list().get(1)).par
 
 pub spec fn epoch_in(line_1: [u8]) -> Epoch? { epoch_of(try line_1.word_list().get(2)) }
 
-spec fn epoch_of(word: [u8]) -> Epoch? {
+pub spec fn epoch_of(word: [u8]) -> Epoch? {
   if not time.is_valid_timestamp(word) { return none }
   (seconds, nanoseconds, _) = try time.parsed_timestamp(word)
 

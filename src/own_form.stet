@@ -26,6 +26,26 @@ spec fn line_of(words: [[u8]]) -> [u8] {
   body + " " + signed_decimal(element_set.digits_and_minus_signs(body) % 10)
 }
 
+// A station that reads these lines as the relay's own form finds right check digits, and the
+// satellite, epoch, element number and elements that were pushed.
+pub proof fn both_forms_agree(set: ElementSet) {
+  require tle.is_marked_standard(set.line_1)
+  claim element_set.is_in_own_form(line_1_for(set), line_2_for(set))
+  claim element_set.satellite_in(line_1_for(set)) == tle.satellite_in(set.line_1)
+  claim element_set.epoch_in(line_1_for(set)) == tle.epoch_in(set.line_1)
+  claim element_set.number_in(line_1_for(set)) == tle.number_in(set.line_1)
+  claim line_2_for(set).word_list().size == 13
+    and line_2_for(set).word_list()[2..12] == tle.elements_in(set.line_1, set.line_2)
+
+  satellite = signed_decimal(set.satellite)
+  number_reads_back(set.satellite, 0)
+  number_reads_back(set.number, 0)
+  epoch_reads_back(set.epoch)
+  tle.elements_are_words(set.line_1, set.line_2)
+  line_reads_back(["1", satellite, epoch_word(set.epoch), signed_decimal(set.number)])
+  line_reads_back(["2", satellite] + tle.elements_in(set.line_1, set.line_2))
+}
+
 pub fn convert(set: ElementSet) -> (Text, Text) {
   proved require set.is_standard()
   claim result.0.bytes == line_1_for(set) and result.1.bytes == line_2_for(set)

@@ -36,3 +36,40 @@ pub proof fn lines_are_printable(line_1: [u8], line_2: [u8]) {
   prove every at in 0..69 { ' ' <= line_1[at] <= '~' } by { cases at }
   prove every at in 0..69 { ' ' <= line_2[at] <= '~' } by { cases at }
 }
+
+pub spec fn is_word(text: [u8]) -> Bool {
+  text.size > 0 and every byte in text { '!' <= byte <= '~' }
+}
+
+proof fn field_is_a_word(line: [u8], first: Int, last: Int) {
+  require 1 <= first <= last <= line.size, is_printable(line), line[last - 1] != ' '
+  require every at in first..last { line[at] != ' ' or line[at - 1] == ' ' }
+  decreases last - first
+  claim is_word(columns(line, first, last).trim_start_chars(" "))
+
+  if line[first - 1] == ' ' {
+    field_is_a_word(line, first + 1, last)
+    prove columns(line, first, last).trim_start_chars(" ")
+      == columns(line, first + 1, last).trim_start_chars(" ")
+  } else {
+    prove every at in first - 1..last { line[at] != ' ' }
+  }
+}
+
+// A field's only spaces are leading ones.
+pub proof fn elements_are_words(line_1: [u8], line_2: [u8]) {
+  require is_well_formed(line_1, line_2)
+  claim every element in elements_in(line_1, line_2) { is_word(element) }
+
+  lines_are_printable(line_1, line_2)
+  field_is_a_word(line_2, 9, 16)
+  field_is_a_word(line_2, 18, 25)
+  field_is_a_word(line_2, 27, 33)
+  field_is_a_word(line_2, 35, 42)
+  field_is_a_word(line_2, 44, 51)
+  field_is_a_word(line_2, 53, 63)
+  field_is_a_word(line_2, 64, 68)
+  field_is_a_word(line_1, 34, 43)
+  field_is_a_word(line_1, 45, 52)
+  field_is_a_word(line_1, 54, 61)
+}

@@ -7,6 +7,8 @@
 // The relay doesn't interpret these elements, and passes both lines on exactly as they came.
 must not panic
 
+part proofs/element_set
+
 import time
 import ./tle
 
@@ -76,6 +78,23 @@ pub spec fn is_in_own_form(line_1: [u8], line_2: [u8]) -> Bool {
     and satellite_in(line_2) == satellite
     and epoch_in(line_1) is not none
     and number_in(line_1) is not none
+}
+
+// So every set that an earlier build saved is still read as it was, and a station that's sent the
+// relay's own form can't take it for the other.
+pub proof fn forms_never_overlap(line_1: [u8], line_2: [u8]) {
+  require is_in_own_form(line_1, line_2)
+  claim not tle.is_marked_standard(line_1)
+
+  words = line_1.word_list()
+  timestamp_has_no_mark(words[2])
+  prove has_no_mark(words[0])
+  prove has_no_mark(words[1])
+  prove has_no_mark(words[3])
+  prove words[4].size == 1 and '0' <= line_1[line_1.size - 1] <= '9'
+  last_word_ends_line(line_1)
+  prove has_no_mark(words[4])
+  no_mark_between_words(line_1)
 }
 
 spec fn is_line(line: [u8], first_word: [u8]) -> Bool {

@@ -79,7 +79,7 @@ pub spec fn epoch_in(line_1: [u8]) -> Epoch? {
   day = try padded_value(columns(line_1, 21, 23))
   fraction = try columns(line_1, 25, 32).parse_digits(10)
   year = if short_year < 57 { 2000 + short_year } else { 1900 + short_year }
-  if columns(line_1, 24, 24) != "." or year > 2056 or fraction >= 100_000_000 { return none }
+  if columns(line_1, 24, 24) != "." { return none }
   if not 1 <= day <= (if year % 4 == 0 { 366 } else { 365 }) { return none }
 
   days_since_1957 = (year - 1957) * 365 + (year - 1957) / 4 + day - 1

@@ -88,12 +88,9 @@ pub proof fn forms_never_overlap(line_1: [u8], line_2: [u8]) {
 
   words = line_1.word_list()
   timestamp_has_no_mark(words[2])
-  prove has_no_mark(words[0])
   prove has_no_mark(words[1])
   prove has_no_mark(words[3])
-  prove words[4].size == 1 and '0' <= line_1[line_1.size - 1] <= '9'
   last_word_ends_line(line_1)
-  prove has_no_mark(words[4])
   no_mark_between_words(line_1)
 }
 

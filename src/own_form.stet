@@ -8,12 +8,20 @@ import ./tle
 
 pub spec fn line_1_for(set: ElementSet) -> [u8] {
   opaque
-  line_of(["1", signed_decimal(set.satellite), epoch_word(set.epoch), signed_decimal(set.number)])
+  line_of(words_1(set))
 }
 
 pub spec fn line_2_for(set: ElementSet) -> [u8] {
   opaque
-  line_of(["2", signed_decimal(set.satellite)] + tle.elements_in(set.line_1, set.line_2))
+  line_of(words_2(set))
+}
+
+spec fn words_1(set: ElementSet) -> [[u8]] {
+  ["1", signed_decimal(set.satellite), epoch_word(set.epoch), signed_decimal(set.number)]
+}
+
+spec fn words_2(set: ElementSet) -> [[u8]] {
+  ["2", signed_decimal(set.satellite)] + tle.elements_in(set.line_1, set.line_2)
 }
 
 // In UTC, with six decimals.
@@ -37,33 +45,28 @@ pub proof fn both_forms_agree(set: ElementSet) {
   claim line_2_for(set).word_list().size == 13
     and line_2_for(set).word_list()[2..12] == tle.elements_in(set.line_1, set.line_2)
 
-  satellite = signed_decimal(set.satellite)
   number_reads_back(set.satellite, 0)
   number_reads_back(set.number, 0)
   epoch_reads_back(set.epoch)
   tle.elements_are_words(set.line_1, set.line_2)
-  line_reads_back(["1", satellite, epoch_word(set.epoch), signed_decimal(set.number)])
-  line_reads_back(["2", satellite] + tle.elements_in(set.line_1, set.line_2))
+  line_reads_back(words_1(set))
+  line_reads_back(words_2(set))
 }
 
 pub fn convert(set: ElementSet) -> (Text, Text) {
   proved require set.is_standard()
   claim result.0.bytes == line_1_for(set) and result.1.bytes == line_2_for(set)
 
-  body_1 = "1 {set.satellite} {epoch_text(set.epoch)} {set.number}"
   elements = tle.elements(set.line_1, set.line_2)
+  body_1 = "1 {set.satellite} {epoch_text(set.epoch)} {set.number}"
   body_2 = "2 {set.satellite} {elements.join(" ")}"
-  spec words_1: [[u8]] = [
-    "1",
-    signed_decimal(set.satellite),
-    epoch_word(set.epoch),
-    signed_decimal(set.number),
-  ]
-  spec fields = tle.elements_in(set.line_1, set.line_2)
-  prove body_1.bytes == words_1.join(" ") by { unfold words_1.join(" ") 4 }
-  prove elements.join(" ").bytes == fields.join(" ")
-  proof join_in_two(["2", signed_decimal(set.satellite)], fields)
-  prove body_2.bytes == (["2", signed_decimal(set.satellite)] + fields).join(" ")
+  prove body_1.bytes == words_1(set).join(" ")
+  prove body_2.bytes == words_2(set).join(" ") by {
+    spec fields = tle.elements_in(set.line_1, set.line_2)
+    prove elements.join(" ").bytes == fields.join(" ")
+    join_in_two(["2", signed_decimal(set.satellite)], fields)
+  }
+
   (with_check_digit(body_1), with_check_digit(body_2))
 }
 

@@ -130,8 +130,6 @@ fn fits(line: [u8], layout: [u8]) -> Bool {
 
   if line.size != layout.size { return false }
   for at, mark in layout {
-    invariant every earlier in 0..at { suits_layout_at(line, layout, earlier) }
-
     byte = line[at]
     is_leading = at == 0 or layout[at - 1] != '#' or line[at - 1] == ' '
     is_allowed = match mark {
@@ -144,7 +142,6 @@ fn fits(line: [u8], layout: [u8]) -> Bool {
       else => byte == mark
     }
 
-    prove is_allowed == suits_layout_at(line, layout, at)
     if not is_allowed { return false }
   }
 
@@ -233,7 +230,6 @@ pub fn elements(line_1: Str, line_2: Str) -> List<Str> {
   proved require is_well_formed(line_1, line_2)
   claim result.size == 10 and every i in 0..10 { result[i].bytes == elements_in(line_1, line_2)[i] }
 
-  proof lines_are_printable(line_1, line_2)
   fields = [
     line_2[8..16],   // inclination
     line_2[17..25],  // node

@@ -8,10 +8,6 @@ spec fn has_no_mark(text: [u8]) -> Bool {
 proof fn timestamp_has_no_mark(word: [u8]) {
   require time.parsed_timestamp(word) is not none
   claim has_no_mark(word)
-
-  prove word.size >= 20
-  prove time.parsed_date(word[..10]) is not none
-  prove has_no_mark(word[..10])
 }
 
 proof fn no_mark_between_words(line: [u8]) {
@@ -22,10 +18,7 @@ proof fn no_mark_between_words(line: [u8]) {
   start = line.word_start(0)
   if start < line.size {
     end = line.word_end(start + 1)
-    prove line.word_list() == [line[start..end]] + line[end..].word_list()
     no_mark_between_words(line[end..])
-    prove has_no_mark(line[start..end])
-    prove line == line[..start] + line[start..end] + line[end..]
   }
 }
 

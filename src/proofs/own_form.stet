@@ -5,22 +5,7 @@ proof fn join_in_two(first: [[u8]], rest: [[u8]]) {
   decreases rest.size
   claim (first + rest).join(" ") == first.join(" ") + " " + rest.join(" ")
 
-  prove (first + rest)[..first.size + rest.size - 1] == first + rest[..rest.size - 1]
-
   if rest.size > 1 { join_in_two(first, rest[..rest.size - 1]) }
-}
-
-proof fn first_word_reads_back(word: [u8], rest: [u8]) {
-  require tle.is_word(word)
-  claim word.word_list() == [word]
-  claim (word + " " + rest).word_list() == [word] + rest.word_list()
-
-  line = word + " " + rest
-  prove word.word_start(0) == 0 and word.word_end(1) == word.size
-  prove line.word_start(0) == 0 and line[word.size] == ' '
-  prove line.word_end(1) == word.size
-  prove line[word.size..] == " " + rest and line[..word.size] == word
-  prove (" " + rest).word_list() == rest.word_list()
 }
 
 proof fn words_read_back(words: [[u8]]) {
@@ -28,12 +13,7 @@ proof fn words_read_back(words: [[u8]]) {
   decreases words.size
   claim words.join(" ").word_list() == words and tle.is_printable(words.join(" "))
 
-  first_word_reads_back(words[0], words[1..].join(" "))
-  if words.size > 1 {
-    words_read_back(words[1..])
-    join_in_two([words[0]], words[1..])
-    prove [words[0]] + words[1..] == words
-  }
+  if words.size > 1 { words_read_back(words[1..]) }
 }
 
 proof fn line_reads_back(words: [[u8]]) {
@@ -46,7 +26,6 @@ proof fn line_reads_back(words: [[u8]]) {
   body = words.join(" ")
   sum = element_set.digits_and_minus_signs(body)
   digit = signed_decimal(sum % 10)
-  prove sum >= 0 and element_set.digits_and_minus_signs(body + " ") == sum
   prove digit.size == 1 and digit[0] == '0' + sum % 10
   join_in_two(words, [digit])
   words_read_back(words + [digit])
@@ -59,6 +38,5 @@ proof fn epoch_reads_back(epoch: Epoch) {
 
   time.fraction_digits_give_nanos(epoch.micros * 1_000)
   time.timestamp_round_trip(epoch.seconds, zero_padded(epoch.micros * 1_000, 9)[..6], 0)
-  prove time.has_only_timestamp_bytes(epoch_word(epoch))
   prove epoch_word(epoch).get(17) != '6'
 }

@@ -9,16 +9,11 @@ proof fn padded_number_is_printable(line: [u8], first: Int, last: Int) {
   require padded_value(columns(line, first, last)) is not none
     or columns(line, first, last).parse_digits(10) is not none
   claim every at in first - 1..last { ' ' <= line[at] <= '~' }
-
-  prove is_printable(columns(line, first, last))
-  prove every at in first - 1..last { line[at] == columns(line, first, last)[at - (first - 1)] }
 }
 
 proof fn satellite_is_printable(line: [u8]) {
   require line.size == 69, satellite_in(line) is not none
   claim every at in 2..7 { ' ' <= line[at] <= '~' }
-
-  padded_number_is_printable(line, if 'A' <= line[2] <= 'Z' { 4 } else { 3 }, 7)
 }
 
 // The layouts see to most columns, and the fields that they leave open are all numbers.
@@ -47,13 +42,7 @@ proof fn field_is_a_word(line: [u8], first: Int, last: Int) {
   decreases last - first
   claim is_word(columns(line, first, last).trim_start_chars(" "))
 
-  if line[first - 1] == ' ' {
-    field_is_a_word(line, first + 1, last)
-    prove columns(line, first, last).trim_start_chars(" ")
-      == columns(line, first + 1, last).trim_start_chars(" ")
-  } else {
-    prove every at in first - 1..last { line[at] != ' ' }
-  }
+  if line[first - 1] == ' ' { field_is_a_word(line, first + 1, last) }
 }
 
 // A field's only spaces are leading ones.

@@ -1,7 +1,12 @@
 # Notes
 
 ## Open questions
-None.
+- **Is `UNKNOWN-POINT` right for a station that changes its list?** Read literally, the ticket on lists
+  lets any point be sent with any list. But a station that added a satellite, or stopped sending a
+  list, would then never get the sets that changed before its point, which breaks rule 5. So a point
+  stands for the list that it was given for, as "Other rules" says. A station that only drops a
+  satellite may be told `UNKNOWN-POINT` too, since 64 characters can tell two lists apart, but can't
+  hold one. Sparing it would mean saving every list that any station ever sends.
 
 ## Rules that must always hold
 1. A satellite's set is only ever replaced by one with both a later epoch and a higher element
@@ -11,13 +16,16 @@ None.
 4. A pull never returns a set older than one whose push was already acknowledged.
 5. A station that follows `SINCE` either misses no satellite's freshest set or is told
    `UNKNOWN-POINT`, even after the relay has lost sets. So does one that follows `SINCE-TLE`, though
-   `NO-TLE` takes the place of a set in the relay's own form.
+   `NO-TLE` takes the place of a set in the relay's own form. With a list, that holds of each satellite
+   in it, however the list has changed.
 6. A restart that serves holds exactly the sets that were saved, whatever the clock or the memory
    limit.
 7. No push stores a set whose epoch is more than 14 days ahead of the relay's clock.
 8. Both forms of a standard set give the same satellite, epoch, element number and elements, and each
    has right check digits.
 9. A station is sent only the form that it asked for, and never an older set because of its form.
+10. A reply to a list never has a satellite that isn't in it, or a satellite twice.
+11. Asking with a list changes no held set, and no other station's replies.
 
 ## Other rules
 - The first set for a satellite is stored whatever its element number, and however old its epoch.
@@ -34,8 +42,13 @@ None.
 - A set whose push was cut short by a crash may be held after the restart, though nobody saw it before.
 - Pulls go on while the disk is full. They get `ERROR unavailable` only while something in the log
   can't be made safe on disk.
-- A relay with no sets gives the point `0`.
+- A relay with no sets gives the point `0`, with or without a list.
+- A point that was given without a list works with any list. One that was given for a list works with
+  the same satellites, however they're written. With other satellites or no list it gets
+  `UNKNOWN-POINT`, unless every held set that's asked for changed after it.
+- A satellite that's listed twice counts twice toward a list's 1,000, as in `PULL`.
 - No point is forgotten, however many starts follow. Each start that stores a set adds a few bytes for
   good.
-- A request's first line may have up to 16 KB.
+- A request's first line may have up to 16 KB. A longer one gets `ERROR line-too-long`, whatever list
+  is in it.
 - A connection is closed after 10 minutes of silence, or if a request takes over a minute to arrive.

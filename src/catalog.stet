@@ -202,6 +202,18 @@ pub fn Catalog.changes_after(self, since: Position, max_changes: PageSize) -> Pa
   Page { changes, until: @latest, has_more: false }
 }
 
+// The same for just these satellites, in one page. It looks each of them up, so it takes no longer
+// however many others have changed.
+pub fn Catalog.listed_changes_after(self, since: Position, satellites: [Satellite]) -> Page {
+  var changes = List<Change>()
+  for satellite in Set.of(satellites) {
+    if @held.get(satellite) is some(change) and change.position > since { changes.push(change) }
+  }
+
+  changes.sort_by_int(change => change.position)
+  Page { changes, until: @latest, has_more: false }
+}
+
 pub data Snapshot { runs: List<Run>, changes: List<Change> }
 
 // Every run and every set that's held, oldest first. No set is ever removed, so the last has the

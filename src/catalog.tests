@@ -37,6 +37,23 @@ test "a station that asks for changes between pushes ends up with the catalog's 
   for satellite in 1..=4 { expect station.get(satellite) == catalog.freshest(satellite) }
 }
 
+test "a list's changes are those of its satellites among all the changes, in the same order" (
+  pushed: List<Few>,
+  listed: List<Few>,
+) {
+  var catalog = Catalog.new()
+  for i, satellite in pushed.first_items(31) {
+    set = sample(satellite, i + 1, i + 1).parsed()
+    catalog.store(Change { position: catalog.latest + 1, set: Frozen.of(set) })
+  }
+
+  for since in 0..=catalog.latest {
+    all = catalog.changes_after(since, 4)
+    expect catalog.listed_changes_after(since, listed.map(each => Satellite(each)))
+      == Page { ..all, changes: all.changes.filter(change => listed.has(change.set.satellite)) }
+  }
+}
+
 // The minutes on either side of a leap second, in order, as written in three time zones.
 const minutes: List<List<Text>> = [
   ["2016-12-31T23:59", "2017-01-01T05:29", "2016-12-31T15:59"],

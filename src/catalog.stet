@@ -1,6 +1,7 @@
 // The freshest set for each satellite, the rule for replacing one, and the order they came in.
 import sorted
 import ./element_set { ElementSet, Satellite }
+import ./scope { Scope }
 
 // What didn't advance.
 pub type Stale = epoch | number | both
@@ -204,7 +205,7 @@ pub fn Catalog.changes_after(self, since: Position, max_changes: PageSize) -> Pa
 
 // The same for just these satellites, in one page. It looks each of them up, so it takes no longer
 // however many others have changed.
-pub fn Catalog.listed_changes_after(self, since: Position, satellites: [Satellite]) -> Page {
+fn Catalog.listed_changes_after(self, since: Position, satellites: [Satellite]) -> Page {
   var changes = List<Change>()
   for satellite in Set.of(satellites) {
     if @held.get(satellite) is some(change) and change.position > since { changes.push(change) }
@@ -212,6 +213,13 @@ pub fn Catalog.listed_changes_after(self, since: Position, satellites: [Satellit
 
   changes.sort_by_int(change => change.position)
   Page { changes, until: @latest, has_more: false }
+}
+
+pub fn Catalog.page_for(self, scope: Scope, since: Position, max_changes: PageSize) -> Page {
+  match scope {
+    :everything => @changes_after(since, max_changes)
+    :only(satellites) => @listed_changes_after(since, satellites)
+  }
 }
 
 pub data Snapshot { runs: List<Run>, changes: List<Change> }

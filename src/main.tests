@@ -982,6 +982,8 @@ test "on old data and a full disk, pulls are served, and points wait until they 
     expect since("0") == "ERROR unavailable\n"
     expect pull_tle("1") == "NO-TLE 1\nEND\n"
     expect call("station", "SINCE-TLE 0\n") == "ERROR unavailable\n"
+    expect since("0 1") == "ERROR unavailable\n"
+    expect since("0 x") == "ERROR bad-request\n"
 
     set_disk_fault(:ok)
     wait(1m)
@@ -1023,6 +1025,115 @@ test "earlier data opens with its points, and NO-TLE counts toward a page" {
     (page, next) = since_tle("0")
     expect page == "{satellites.map(each => "NO-TLE {each}\n").join("")}{set_a.lines()}MORE\n"
     expect since(next) == "{b_in_own_form}END\n"
+  })
+}
+
+// ## Following a list of satellites
+
+// A satellite's first, second or third set.
+fn nth_set(satellite: Int, n: Int) -> Text {
+  "{with_check_digit("1 {satellite} 2026-01-0{n}T00:00:00Z {n}")}\n"
+    + "{with_check_digit("2 {satellite} x")}\n"
+}
+
+expect nth_set(7, 1) == "1 7 2026-01-01T00:00:00Z 1 3\n2 7 x 9\n"
+
+fn nth_sets(satellites: [Int], n: Int) -> Text { satellites.map(each => nth_set(each, n)).join("") }
+
+fn store_nth(satellites: [Int], n: Int) {
+  for batch in satellites.chunks(1_000) {
+    expect call("tracker", "PUSH {batch.size}\n{nth_sets(batch, n)}")
+      == batch.map(each => "STORED {each}\n").join("")
+  }
+}
+
+// Expects a reply of these lines and END, and returns its point.
+fn expect_end(request: Str, lines: Str) -> Text {
+  (page, point) = split_point(call("station", "{request}\n"))
+  expect page == "{lines}END\n"
+  point else panic("no point was given")
+}
+
+fn from_to(first: Int, last: Int) -> List<Int> { List.filled_by(last - first + 1, i => first + i) }
+
+fn listed(satellites: [Int]) -> Text { satellites.map(each => "{each}").join(" ") }
+
+test "a list gets the changes of just its satellites, oldest first, through restarts" {
+  with_relay_in_january(() => {
+    store_nth([9, 5, 7], 1)
+    p = expect_end("SINCE 0 7 9 11", nth_sets([9, 7], 1))
+    _ = expect_end("SINCE {p} 7 9 11", "")
+    _ = expect_end("SINCE 0", nth_sets([9, 5, 7], 1))
+
+    store_nth([5, 7], 2)
+    store_nth([11], 1)
+    store_nth([7], 3)
+    expect call("tracker", "PUSH 1\n{nth_set(9, 1)}")
+      == "REFUSED 9 epoch,element-number not-advanced\n"
+    changed = nth_set(11, 1) + nth_set(7, 3)
+    q = expect_end("SINCE {p} 7 9 11", changed)
+
+    for round in 0..3 {
+      if round == 1 { restart(:killed) }
+      if round == 2 {
+        store_nth([5], 3)  // No checkpoint is due until this run has stored a set.
+        wait(2h)
+        expect scenarios.count_files_containing(nth_set(7, 1).lines()[0]) == 0
+        restart(:terminated)
+      }
+
+      _ = expect_end("SINCE {p} 7 9 11", changed)
+      _ = expect_end("SINCE {p} 11 9 007 7", changed)
+      _ = expect_end("SINCE {q} 7 9 11", "")
+    }
+  })
+}
+
+test "a list's sets come in the form that's asked for, and its point works with either" {
+  with_relay_in_january(() => {
+    expect push_standard([set_a]) == "STORED 25544\n"
+    store_nth([5, 7], 1)
+    p = expect_end("SINCE-TLE 0 7 25544", "{set_a.lines()}NO-TLE 7\n")
+    _ = expect_end("SINCE 0 7 25544", a_in_own_form + nth_set(7, 1))
+    store_nth([7], 2)
+    _ = expect_end("SINCE {p} 7 25544", nth_set(7, 2))
+  })
+}
+
+test "a list may name 1,000 satellites and no more, and never gets MORE" {
+  with_relay_in_january(() => {
+    store_nth(from_to(1, 2_500), 1)
+    _ = expect_end("SINCE 0 2500 1", nth_sets([1, 2_500], 1))
+    thousand = from_to(1_001, 2_000)
+    _ = expect_end("SINCE 0 {listed(thousand)}", nth_sets(thousand, 1))
+    for request in ["SINCE 0", "SINCE-TLE 0", "SINCE nonsense"] {
+      for too_many in [listed(from_to(1_001, 2_001)), " 5".repeat(1_001)] {
+        expect call("station", "{request} {too_many}\n") == "ERROR bad-request\n"
+      }
+    }
+
+    longest = " 999999999".repeat(1_000)
+    expect call("station", "SINCE-TLE {"x".repeat(64)}{longest}\n") == "UNKNOWN-POINT\n"
+    expect call("station", "SINCE 0{longest}{longest}\n") == "ERROR line-too-long\n"
+  })
+}
+
+test "a listed satellite comes once its first set is stored" {
+  with_relay_in_january(() => {
+    p = expect_end("SINCE 0 7", "")
+    store_nth([5, 7], 1)
+    _ = expect_end("SINCE {p} 7", nth_set(7, 1))
+    expect since("nonsense 7") == "UNKNOWN-POINT\n"
+  })
+}
+
+test "a point from before there were lists works with one, and still works without" {
+  with_relay_in_january(() => {
+    start_on(old_999_sets)
+    (five, seven) = (sample(5, 2, 2), sample(7, 2, 2))
+    push_one_by_one([five, seven])
+    _ = expect_end("SINCE {point_after_999} 7 9", seven.lines())
+    _ = expect_end("SINCE {point_after_999}", lines_of([five, seven]))
   })
 }
 
@@ -1231,6 +1342,9 @@ test "a bad request closes the connection, and what follows it isn't run" {
       "PULL-TLE J2345",
       "SINCE-TLE",
       "SINCE-TLE 0 0",
+      "SINCE-TLE 0 7 J2345",
+      "SINCE nonsense x",
+      "SINCE 0 7 1000000000",
     )
     reply = write_bytes("stranger", "{request}\n{push_request([sample(5, 1, 1)])}", 1s)
     expect reply.bytes() == "ERROR bad-request\n" and reply.is_closed()

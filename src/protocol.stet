@@ -3,6 +3,7 @@ import ./catalog { Point, Position, RunId }
 import ./element_set { ElementSet, Satellite }
 import ./own_form
 import ./relay { News, Refusal }
+import ./scope { Scope }
 import ./tle
 
 // The most sets in one request or one reply.
@@ -15,7 +16,7 @@ pub type Form = own | standard
 
 // The first line of a request. A push goes on with two lines for each set. A SINCE has no point if
 // its word isn't one.
-pub type Request = push(SetCount) | pull(List<Satellite>, Form) | since(Point?, Form)
+pub type Request = push(SetCount) | pull(List<Satellite>, Form) | since(Point?, Scope, Form)
 
 pub fn parse_request(line: Str) -> Request? {
   // A request is carried out for what the client wrote.
@@ -25,9 +26,15 @@ pub fn parse_request(line: Str) -> Request? {
       :push(count) => are_words_of(written, "PUSH", [count])
       :pull(satellites, :own) => are_words_of(written, "PULL", satellites)
       :pull(satellites, :standard) => are_words_of(written, "PULL-TLE", satellites)
-      :since(point, form) => written.size == 2
+      :since(point, scope, form) => written.size >= 2
         and written[0] == (if form == :own { "SINCE" } else { "SINCE-TLE" })
         and point == parse_point(written[1])
+        and match scope {
+          :everything => written.size == 2
+          :only(satellites) => 1 <= satellites.size <= 1_000
+            and written.size == 2 + satellites.size
+            and every i, satellite in satellites { written[2 + i].parse_digits(10) == satellite }
+        }
     }
   }
 
@@ -36,8 +43,8 @@ pub fn parse_request(line: Str) -> Request? {
     ["PUSH", count] => :push(try SetCount.of(try count.parse_digits(10)))
     ["PULL", _, ..] => :pull(try parse_satellites(words[1..]), :own)
     ["PULL-TLE", _, ..] => :pull(try parse_satellites(words[1..]), :standard)
-    ["SINCE", point] => :since(parse_point(point), :own)
-    ["SINCE-TLE", point] => :since(parse_point(point), :standard)
+    ["SINCE", point, ..] => :since(parse_point(point), try parse_scope(words[2..]), :own)
+    ["SINCE-TLE", point, ..] => :since(parse_point(point), try parse_scope(words[2..]), :standard)
     else => none
   }
 }
@@ -66,6 +73,10 @@ fn parse_point(word: [u8]) -> Point? {
     try RunId.of(try run.parse_digits(10)),
     try Position.of(try (try position).parse_digits(10)),
   )
+}
+
+fn parse_scope(words: [Str]) -> Scope? {
+  if words.is_empty() { :everything } else { :only(try parse_satellites(words)) }
 }
 
 fn parse_satellites(words: [Str]) -> List<Satellite>? {

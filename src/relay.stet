@@ -5,6 +5,7 @@ import server/wal
 import ./catalog { Catalog, Change, Page, PageSize, Point, Position, Run, RunId, Snapshot, Stale }
 import ./element_set { ElementSet, Epoch, Field, Satellite }
 import ./records
+import ./scope { Scope }
 
 pub shared port Relay = State { push, pull, prepare_points, changes_after, has_sets, snapshot }
 
@@ -221,15 +222,15 @@ pub data News { page: Page, next: Point }
 
 // Returns none for a point from some other history, since the sets before it can't be taken as
 // seen.
-pub fn State.changes_after(self, since: Point, max_changes: PageSize) -> News? {
+pub fn State.changes_after(self, since: Point, scope: Scope, max_changes: PageSize) -> News? {
   claim (result is none) == (@catalog.position_of(since) is none)
   claim if result is some(news) {
     @catalog.position_of(since) is some(position)
-      and news.page == @catalog.changes_after(position, max_changes)
+      and news.page == @catalog.page_for(scope, position, max_changes)
       and @catalog.position_of(news.next) == news.page.until
   }
 
-  page = @catalog.changes_after(try @catalog.position_of(since), max_changes)
+  page = @catalog.page_for(scope, try @catalog.position_of(since), max_changes)
   next = @catalog.point_at(page.until) else panic("`prepare_points` has given every set a run")
   News { page, next }
 }

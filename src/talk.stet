@@ -26,7 +26,7 @@ pub fn handle_connection(edit connection: listener.Connection) {
 
     // After a bad request there's no telling where the next one begins, so the connection ends.
     request = protocol.parse_request(line) else return connection.send("ERROR bad-request\n")
-    if request is :since(some(_), _) and not Relay.prepare_points() {
+    if request is :since(some(_), _, _) and not Relay.prepare_points() {
       return connection.send("ERROR unavailable\n")
     }
 
@@ -47,13 +47,16 @@ fn carry_out(edit connection: listener.Connection, request: Request) -> Text {
     }
   }
 
-  claim if succeeds and request is :since(some(point), form) {
-    any Relay.changes_after(asked, max_changes) returned news {
-      asked == point and max_changes == 1_000 and protocol.is_since_reply(result, news, form)
+  claim if succeeds and request is :since(some(point), scope, form) {
+    any Relay.changes_after(asked, asked_scope, max_changes) returned news {
+      asked == point
+        and asked_scope == scope
+        and max_changes == 1_000
+        and protocol.is_since_reply(result, news, form)
     }
   }
 
-  claim if succeeds and request is :since(none, _) { result == "UNKNOWN-POINT\n" }
+  claim if succeeds and request is :since(none, _, _) { result == "UNKNOWN-POINT\n" }
 
   claim if succeeds and request is :push(count) {
     any read_offers returned offers {
@@ -75,9 +78,9 @@ fn carry_out(edit connection: listener.Connection, request: Request) -> Text {
       outcomes.map(protocol.push_reply).join("")
     }
     :pull(satellites, form) => protocol.pull_reply(satellites, Relay.pull(satellites), form)
-    :since(some(point), form) =>
-      protocol.since_reply(Relay.changes_after(point, protocol.max_sets), form)
-    :since(none, form) => protocol.since_reply(none, form)
+    :since(some(point), scope, form) =>
+      protocol.since_reply(Relay.changes_after(point, scope, protocol.max_sets), form)
+    :since(none, _, form) => protocol.since_reply(none, form)
   }
 }
 

@@ -1,7 +1,7 @@
 // The freshest set for each satellite, the rule for replacing one, and the order they came in.
 import sorted
 import ./element_set { ElementSet, Satellite }
-import ./scope { Scope }
+import ./scope { ListId, Scope }
 
 // What didn't advance.
 pub type Stale = epoch | number | both
@@ -20,8 +20,14 @@ pub type RunId = Int where it >= 0
 // back, so its id and a position stand for just one history, however the log is cut or copied.
 pub data Run { id: RunId, first: Position }
 
-// What a station is given to ask from next: a position, and the run that stored the set there.
-pub type Point = start | after(RunId, Position)
+// What a station is given to ask from next: a position, and the run that stored the set there. If
+// the station sent a list, it has only seen those satellites, so the point has the list's id too.
+pub type Point = start | after(RunId, Position, ListId?)
+
+pub fn Point.list_id(self) -> ListId? {
+  :after(_, _, list_id) = self else return none
+  list_id
+}
 
 pub type Catalog {
   pub readonly held: Map<Satellite, Change> = Map(),
@@ -118,14 +124,14 @@ pub fn Catalog.run_at(self, position: Int) -> RunId? {
 
 // Returns none unless this catalog's history has every change up to the point.
 pub fn Catalog.position_of(self, point: Point) -> Position? {
-  :after(run, position) = point else return 0
+  :after(run, position, _) = point else return 0
   if position <= @latest and @run_at(position) == run { position } else { none }
 }
 
-pub fn Catalog.point_at(self, position: Position) -> Point? {
+pub fn Catalog.point_at(self, position: Position, list_id: ListId? = none) -> Point? {
   claim if position <= @latest and result is some(point) { @position_of(point) == position }
 
-  if position == 0 { :start } else { :after(try @run_at(position), position) }
+  if position == 0 { :start } else { :after(try @run_at(position), position, list_id) }
 }
 
 // The sets that changed after one position and up to `until`, which is where to ask from next.
@@ -220,6 +226,11 @@ pub fn Catalog.page_for(self, scope: Scope, since: Position, max_changes: PageSi
     :everything => @changes_after(since, max_changes)
     :only(satellites) => @listed_changes_after(since, satellites)
   }
+}
+
+// Whether a page from this position would leave out any held set of the scope's.
+pub fn Catalog.would_skip_any(self, scope: Scope, since: Position) -> Bool {
+  @page_for(scope, 0, 1).changes.first() is some(oldest) and oldest.position <= since
 }
 
 pub data Snapshot { runs: List<Run>, changes: List<Change> }

@@ -871,9 +871,9 @@ type Events = List<Event> where it.size <= 10
 data Stored { event: Int, set: Sample }
 
 // What a station has to be told, if it was given its point when the relay had stored `seen`.
-fn due_to_station(seen: [Stored], history: [Stored]) -> Text {
+fn due_to_station(seen: [Stored], history: [Stored], followed: [Int]) -> Text {
   if history.first_items(seen.size) != seen { return "UNKNOWN-POINT\n" }
-  later = history[seen.size..].map(each => each.set)
+  later = history[seen.size..].map(each => each.set).filter(set => followed.has(set.satellite))
   freshest = later.filter(set => later.last_where(each => each.satellite == set.satellite) == set)
   "{lines_of(freshest)}END\n"
 }
@@ -883,6 +883,7 @@ test "a point is unknown exactly when a change up to it is lost, and otherwise m
 ) {
   with_relay(() => {
     var history = List<Stored>(), stations = List<(Text, List<Stored>)>()
+    var followers_of_2 = List<(Text, List<Stored>)>()
     var backup = back_up(), backed_up = List<Stored>()
     for i, event in events.0 + [:pushed(1), :restored] + events.1 + [:pushed(2)] {
       match event {
@@ -909,7 +910,11 @@ test "a point is unknown exactly when a change up to it is lost, and otherwise m
       }
 
       stations.push_unique((point_after("0"), history))
-      for (point, seen) in stations { expect since(point) == due_to_station(seen, history) }
+      for (point, seen) in stations { expect since(point) == due_to_station(seen, history, [1, 2]) }
+      followers_of_2.push_unique((point_after("0 2"), history))
+      for (point, seen) in followers_of_2 {
+        expect since("{point} 2") == due_to_station(seen, history, [2])
+      }
     }
   })
 }
@@ -956,7 +961,19 @@ test "old data opens with a set that would now be too far ahead" {
 test "a number that was once a point is unknown, like any other word, and the connection goes on" {
   with_relay(() => {
     start_on(three_old_sets)
-    for word in ["2", "3", "nonsense", "-1", "0-0", "0-3", "1-", "9".repeat(65), "é"] {
+    for word in [
+      "2",
+      "3",
+      "nonsense",
+      "-1",
+      "0-0",
+      "0-3",
+      "1-",
+      "0-3-",
+      "0-3-7",
+      "9".repeat(65),
+      "é",
+    ] {
       expect send("station", "SINCE {word}\n") == "UNKNOWN-POINT\n"
     }
 
@@ -1134,6 +1151,60 @@ test "a point from before there were lists works with one, and still works witho
     push_one_by_one([five, seven])
     _ = expect_end("SINCE {point_after_999} 7 9", seven.lines())
     _ = expect_end("SINCE {point_after_999}", lines_of([five, seven]))
+  })
+}
+
+test "a station that adds a satellite, or stops sending a list, is told to start again" {
+  with_relay_in_january(() => {
+    store_nth([5, 7, 9], 1)
+    p = expect_end("SINCE 0 7 9", nth_sets([7, 9], 1))
+    if each(false, true) { restart(:killed) }
+    for request in ["SINCE {p} 5 7 9", "SINCE {p} 5 7", "SINCE-TLE {p} 5", "SINCE {p}"] {
+      expect send("other", "{request}\n") == "UNKNOWN-POINT\n"
+    }
+
+    _ = expect_end("SINCE 0 5 7 9", nth_sets([5, 7, 9], 1))
+    _ = expect_end("SINCE {p} 9 7", "")
+  })
+}
+
+test "another list's point works once all that's asked for has changed, and not before" {
+  with_relay_in_january(() => {
+    store_nth([5, 7], 1)
+    p = expect_end("SINCE 0 5 7", nth_sets([5, 7], 1))
+    _ = expect_end("SINCE {p} 11", "")
+    expect since("{p} 7") == "UNKNOWN-POINT\n"
+
+    store_nth([7], 2)
+    q = expect_end("SINCE {p} 7 11", nth_set(7, 2))
+    _ = expect_end("SINCE {q} 7 11", "")
+    expect since(p) == "UNKNOWN-POINT\n"
+
+    store_nth([5], 2)
+    r = expect_end("SINCE {p}", nth_sets([7, 5], 2))
+    _ = expect_end("SINCE {r} 5", "")
+  })
+}
+
+test "a point from between two pages works with a list" {
+  with_relay_in_january(() => {
+    store_nth(from_to(1, 1_001), 1)
+    _ = expect_end("SINCE {point_after("0")} 1000 1001", nth_set(1_001, 1))
+  })
+}
+
+test "asking with a list saves nothing, and changes no other station's replies" {
+  with_relay_in_january(() => {
+    store_nth([5, 7], 1)
+    p = point_after("0 5")
+    store_nth([7], 2)
+    others = ["SINCE 0\n", "SINCE {p} 5\n", "SINCE {p}\n", "SINCE-TLE 0 7\n", "PULL 5 7 9\n"]
+    replies = others.map(request => call("other", request))
+    files = back_up()
+
+    for request in ["0 7 9", "{p} 5", "{p} 7", "{p} 5 7"] { _ = since(request) }
+    expect others.map(request => call("other", request)) == replies
+    expect back_up() == files
   })
 }
 

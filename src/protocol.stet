@@ -3,7 +3,7 @@ import ./catalog { Point, Position, RunId }
 import ./element_set { ElementSet, Satellite }
 import ./own_form
 import ./relay { News, Refusal }
-import ./scope { Scope }
+import ./scope { ListId, Scope }
 import ./tle
 
 // The most sets in one request or one reply.
@@ -62,16 +62,19 @@ fn point_word(point: Point) -> Text {
 
   match point {
     :start => "0"
-    :after(run, position) => "{run}-{position}"
+    :after(run, position, none) => "{run}-{position}"
+    :after(run, position, some(list_id)) => "{run}-{position}-{list_id}"
   }
 }
 
 fn parse_point(word: [u8]) -> Point? {
   if word.parse_digits(10) == 0 { return :start }
-  (run, position) = word.cut('-')
+  (run, rest) = word.cut('-')
+  (position, list_id) = (try rest).cut('-')
   :after(
     try RunId.of(try run.parse_digits(10)),
-    try Position.of(try (try position).parse_digits(10)),
+    try Position.of(try position.parse_digits(10)),
+    if list_id is some(digits) { some(try ListId.of(try digits.parse_digits(10))) } else { none },
   )
 }
 

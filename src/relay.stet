@@ -24,7 +24,7 @@ pub type State {
     @run_id == old @run_id and every point: Point {
       was = (old @catalog).position_of(point)
       @catalog.position_of(point) == was
-        or (was is none and point is :after(run, _) and run == @run_id)
+        or (was is none and point is :after(run, _, _) and run == @run_id)
     }
   }
 
@@ -220,18 +220,30 @@ pub fn State.prepare_points(edit self) -> Bool {
 // A page, and the point for its end.
 pub data News { page: Page, next: Point }
 
-// Returns none for a point from some other history, since the sets before it can't be taken as
-// seen.
+// Returns none if the sets before the point can't be taken as seen, because it's from some other
+// history or was given for some other list.
 pub fn State.changes_after(self, since: Point, scope: Scope, max_changes: PageSize) -> News? {
-  claim (result is none) == (@catalog.position_of(since) is none)
+  claim (result is none) == match @catalog.position_of(since) {
+    none => true
+    some(position) => since.list_id() is some(given_for)
+      and scope.list_id() != given_for
+      and @catalog.would_skip_any(scope, position)
+  }
+
   claim if result is some(news) {
     @catalog.position_of(since) is some(position)
       and news.page == @catalog.page_for(scope, position, max_changes)
       and @catalog.position_of(news.next) == news.page.until
   }
 
-  page = @catalog.page_for(scope, try @catalog.position_of(since), max_changes)
-  next = @catalog.point_at(page.until) else panic("`prepare_points` has given every set a run")
+  position = try @catalog.position_of(since)
+  list_id = scope.list_id()
+  is_for_other_list = since.list_id() is some(given_for) and list_id != given_for
+  if is_for_other_list and @catalog.would_skip_any(scope, position) { return none }
+
+  page = @catalog.page_for(scope, position, max_changes)
+  next =
+    @catalog.point_at(page.until, list_id) else panic("`prepare_points` has given every set a run")
   News { page, next }
 }
 

@@ -1267,6 +1267,26 @@ test "with more than a page of sets, it still answers as the model does" (steps:
   })
 }
 
+// The model takes the rule on points and lists from NOTES.md. This asks only that no harm is done.
+test "however a station changes its list, it ends up with the freshest set of each satellite" (
+  rounds: List<(model.Satellite?, model.Listing?)>,
+) {
+  with_relay(() => {
+    var point: Text = "0", received = ""
+    for i, (pushed, list) in rounds.first_items(20) {
+      if pushed is some(satellite) { push_one_by_one([sample(satellite, i + 1, i + 1)]) }
+      named: Str = list?.spelling else ""
+      if since("{point} {named}") == "UNKNOWN-POINT\n" { point = "0" }
+      received += since("{point} {named}")
+      point = point_after("{point} {named}")
+
+      for line in pull(if list is none { "1 2" } else { named }).lines() {
+        expect line.starts_with("NONE") or received.contains("{line}\n")
+      }
+    }
+  })
+}
+
 type Exchange = concurrency_check.Call<Sent, Text>
 
 fn points_given(exchanges: [Exchange]) -> List<Text> {
@@ -1358,14 +1378,18 @@ test "pages that race with pushes have a sequential explanation" (
 }
 
 // Runs the clients under every kind of fault. After a power failure, it then asks for all the sets,
-// and hands back each point that they were given.
+// and hands back each point that they were given, with the list that it was given for.
 fn expect_explained_whatever_fails(first: Expected, clients: [List<Request>]) {
   during = simulate(() => run_clients(first.points, clients))
 
   wait(1m)
   restart(:power_cut)
   var after = run_clients(["0"], [[:follow, :follow]])
-  for point in points_given(during) { after += run_clients([point], [[:follow]]) }
+  for exchange in during {
+    point = split_point(exchange.result else continue).1 else continue
+    after += run_clients([point], [[exchange.request.request.next_time()]])
+  }
+
   expect after.all(is_answered)
   expect has_sequential_explanation(first.plain, during + after)
 }
@@ -1391,6 +1415,17 @@ test "whatever fails, so do pushes of several sets, wrong check digits and pages
     [:push([offer(2, :noon, :nine), offer(2, :last, :highest, :first), offer(1, :noon, :ten)])],
     [:push([offer(1, :last, :highest, :second), offer(2, :just_after, :ten)])],
     [:since(0), :follow],
+  ]))
+}
+
+test "whatever fails, so do stations that follow lists, and one that changes its list" {
+  with_relay(() => expect_explained_whatever_fails(Expected {}, [
+    [
+      :push_one(1, :standard_noon, :nine),
+      :push([offer(2, :noon, :nine), offer(1, :afternoon, :ten)]),
+    ],
+    [:follow_listed(:both), :follow_listed_tle(:both_respelled)],
+    [:follow_listed(:two), :follow_listed(:two), :follow_listed(:both)],
   ]))
 }
 

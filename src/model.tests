@@ -95,6 +95,19 @@ fn with_wrong_digit(line: Str) -> Text {
 pub type Offers = List<Offer> where 1 <= it.size <= 3
 pub type Few = Int where 0 <= it <= 4
 
+// The lists that a station may send. Only a relay with more than a page of sets holds 1,002.
+pub table Listing | spelling: Str {
+  one             | "1"
+  two             | "2"
+  both            | "1 2"
+  both_respelled  | "2 001 2"
+  two_and_last    | "1002 2"
+}
+
+fn Listing.satellites(self) -> List<Int> {
+  Set.of(@spelling.words().map(word => word.to_int() else panic("it's a number"))).keys().sorted()
+}
+
 pub type Request =
   | push_one(Satellite, Epoch, Number)
   | push(Offers)
@@ -105,6 +118,9 @@ pub type Request =
   | pull_tle
   | since_tle(Few)
   | follow_tle
+  | since_listed(Few, Listing)
+  | follow_listed(Listing)
+  | follow_listed_tle(Listing)
 
 // A request, and the point that it hands back if it's a SINCE.
 pub data Sent { request: Request, point: Text = "" }
@@ -112,12 +128,20 @@ pub data Sent { request: Request, point: Text = "" }
 pub fn Request.sent_with(self, points: [Text]) -> Sent {
   point = match self {
     :push_one(_, _, _) | :push(_) | :pull_both | :pull_tle => ""
-    :since(i) | :since_tle(i) => points[i % points.size]
-    :follow | :follow_tle => points[points.size - 1]
+    :since(i) | :since_tle(i) | :since_listed(i, _) => points[i % points.size]
+    :follow | :follow_tle | :follow_listed(_) | :follow_listed_tle(_) => points[points.size - 1]
     :since_stray => "1"
   }
 
   Sent { request: self, point }
+}
+
+// What a station that sent this would send with the point that it got.
+pub fn Request.next_time(self) -> Request {
+  match self {
+    :since_listed(_, list) | :follow_listed(list) | :follow_listed_tle(list) => :follow_listed(list)
+    else => :follow
+  }
 }
 
 pub fn Sent.text(self) -> Text {
@@ -128,12 +152,17 @@ pub fn Sent.text(self) -> Text {
     :since(_) | :follow | :since_stray => "SINCE {@point}\n"
     :pull_tle => "PULL-TLE 1 2\n"
     :since_tle(_) | :follow_tle => "SINCE-TLE {@point}\n"
+    :since_listed(_, list) | :follow_listed(list) => "SINCE {@point} {list.spelling}\n"
+    :follow_listed_tle(list) => "SINCE-TLE {@point} {list.spelling}\n"
   }
 }
 
+// How many stored sets a point comes after, and the list that it was given for, if any.
+pub data Seen { count: Int = 0, list: List<Int>? = none }
+
 pub data Model {
-  history: List<Orbit> = [],                           // every set that was stored, oldest first
-  covered: Map<Text, Int> = Map.of_pairs([("0", 0)]),  // how many of them each point comes after
+  history: List<Orbit> = [],  // every set that was stored, oldest first
+  covered: Map<Text, Seen> = Map.of_pairs([("0", Seen {})]),
 }
 
 // Carries out the request, and returns whether that's a right reply to it.
@@ -145,6 +174,10 @@ pub fn Model.explains(edit self, sent: Sent, reply: Str) -> Bool {
     :pull_tle => reply == @pull_both(wants_standard: true)
     :since(_) | :follow | :since_stray => @explains_page(sent.point, reply, wants_standard: false)
     :since_tle(_) | :follow_tle => @explains_page(sent.point, reply, wants_standard: true)
+    :since_listed(_, list) | :follow_listed(list) =>
+      @explains_page(sent.point, reply, wants_standard: false, list: list.satellites())
+    :follow_listed_tle(list) =>
+      @explains_page(sent.point, reply, wants_standard: true, list: list.satellites())
   }
 }
 
@@ -175,11 +208,24 @@ fn Model.pull(self, satellite: Int, wants_standard: Bool) -> Text {
 }
 
 // The relay may give any word as a point, so long as one word always means the same.
-fn Model.explains_page(edit self, point: Str, reply: Str, wants_standard: Bool) -> Bool {
+fn Model.explains_page(
+  edit self,
+  point: Str,
+  reply: Str,
+  wants_standard: Bool,
+  list: List<Int>? = none,
+) -> Bool {
   seen = @covered.get(point) else return reply == "UNKNOWN-POINT\n"
   var last_place = Map<Int, Int>()
-  for i, set in @history { last_place[set.satellite] = i }
-  changed = last_place.values().filter(i => i >= seen).sorted()
+  for i, set in @history {
+    if list is some(satellites) and not satellites.has(set.satellite) { continue }
+    last_place[set.satellite] = i
+  }
+
+  changed = last_place.values().filter(i => i >= seen.count).sorted()
+  if seen.list is not none and seen.list != list and changed.size < last_place.size {
+    return reply == "UNKNOWN-POINT\n"
+  }
 
   sets = changed.first_items(1_000).map(i => @history[i].as_served(wants_standard)).join("")
   (ending, until) = if changed.size > 1_000 {
@@ -188,8 +234,9 @@ fn Model.explains_page(edit self, point: Str, reply: Str, wants_standard: Bool) 
     ("END", @history.size)
   }
 
+  now_seen = if until == 0 { Seen {} } else { Seen { count: until, list } }
   (page, given) = split_point(reply)
   page == "{sets}{ending}\n"
     and given is some(word)
-    and @covered.get_or_insert(word, until) == until
+    and @covered.get_or_insert(word, now_seen) == now_seen
 }

@@ -67,7 +67,10 @@ pub fn ask(port: net.Port, request: Text) -> Text { exchange(port, [request])[0]
 pub data Page { sets: Text, has_more: Bool, point: Text }
 
 pub fn page_since(port: net.Port, point: Str, request: Str = "SINCE") -> Page {
-  reply = ask(port, "{request} {point}\n")
+  read_page(ask(port, "{request} {point}\n"))
+}
+
+pub fn read_page(reply: Str) -> Page {
   last_line = reply.lines().last() else panic("no reply")
   [ending, next] = last_line.words().list() else panic("the reply ended with {last_line}")
   check(ending == "END" or ending == "MORE", "a page ends with END or MORE")

@@ -6,7 +6,8 @@ import exec
 import net
 import settings
 import ./driver {
-  ask, check, exchange, for_a_thousand, page_since, relay_command, set, sets_per_push, start_relay,
+  ask, check, exchange, for_a_thousand, page_since, read_page, relay_command, set, sets_per_push,
+  start_relay,
 }
 
 const tracker_count = 100
@@ -48,6 +49,29 @@ fn check_every_set(port: net.Port) {
   check(seen.size == satellite_count, "no set is missing")
 }
 
+// These satellites have the longest sets, and came in one push. The first was updated after all
+// the others had been stored.
+fn check_largest_lists(port: net.Port) {
+  list = for_a_thousand(0, each => " {(1_000 - each).zero_pad(9)}")
+  expected = List.filled_by(999, i => freshest(i + 2)).join("") + freshest(1)
+  pages =
+    exchange(port, List.filled(tracker_count, "SINCE 0{list}\n")).map(reply => read_page(reply))
+  for page in pages {
+    check(page.sets == expected and not page.has_more, "a list gets its sets in one page")
+  }
+
+  check(
+    ask(port, "PUSH 2\n{set(500, 2)}{set(1_001, 2)}") == "STORED 500\nSTORED 1001\n",
+    "both are stored",
+  )
+  next = read_page(ask(port, "SINCE {pages[0].point}{list}\n"))
+  check(next.sets == set(500, 2), "a list then gets only its own changes")
+  check(
+    ask(port, "SINCE {next.point}\n") == "UNKNOWN-POINT\n",
+    "its point isn't for every satellite",
+  )
+}
+
 fn main() {
   port = settings.port("PORT") else panic("PORT isn't set")
   first_run = start_relay(port, [enough_memory])
@@ -72,5 +96,6 @@ fn main() {
     check(pulled == for_a_thousand(1, freshest) + "END\n", "each station gets the sets it named")
   }
 
+  check_largest_lists(port)
   check(exec.stop(second_run, :term, 30s) is :exited(0), "the relay stops cleanly")
 }

@@ -6,7 +6,8 @@ import io
 import net
 import settings
 import ./driver {
-  ask, check, exchange, for_a_thousand, page_since, sets_per_push, start_relay, with_check_digit,
+  ask, check, exchange, for_a_thousand, page_since, read_page, sets_per_push, start_relay,
+  with_check_digit,
 }
 
 const letters = "ABCDEFGHJKLMNPQRSTUVWXYZ"
@@ -51,6 +52,14 @@ fn check_largest_pulls(port: net.Port) {
   check(replies.all(reply => reply == expected), "each station gets the forms that it asked for")
 }
 
+fn check_largest_lists(port: net.Port, request: Str, lines: fn(Int) -> Text) {
+  named = for_a_thousand(1, each => " {each.zero_pad(9)}")
+  for reply in exchange(port, List.filled(8, "{request} 0{named}\n")) {
+    page = read_page(reply)
+    check(page.sets == for_a_thousand(1, lines) and not page.has_more, "a list gets its sets")
+  }
+}
+
 fn check_a_relay(port: net.Port, limit: Str, count: Size, is_full: Bool) {
   memory = exec.any_env("STET_MEMORY", limit)
   satellites = List.filled_by(count, i => i + 1)
@@ -64,6 +73,8 @@ fn check_a_relay(port: net.Port, limit: Str, count: Size, is_full: Bool) {
   _ = exec.stop(relay, :kill, 10s)
   relay = start_relay(port, [memory])
   check_largest_pulls(port)
+  check_largest_lists(port, "SINCE-TLE", standard_set)
+  check_largest_lists(port, "SINCE", in_own_form)
   check_pages(port, "SINCE-TLE", satellites, standard_set)
   check_pages(port, "SINCE", satellites, in_own_form)
   check(exec.stop(relay, :term, 30s) is :exited(0), "the relay stops cleanly")

@@ -1,7 +1,7 @@
 // The freshest set for each satellite, the rule for replacing one, and the order they came in.
 import sorted
 import ./element_set { ElementSet, Satellite }
-import ./scope { ListId, Scope }
+import ./scope { in_order, ListId, Scope }
 
 // What didn't advance.
 pub type Stale = epoch | number | both
@@ -130,6 +130,7 @@ pub fn Catalog.position_of(self, point: Point) -> Position? {
 
 pub fn Catalog.point_at(self, position: Position, list_id: ListId? = none) -> Point? {
   claim if position <= @latest and result is some(point) { @position_of(point) == position }
+  claim if position > 0 and result is some(point) { point.list_id() == list_id }
 
   if position == 0 { :start } else { :after(try @run_at(position), position, list_id) }
 }
@@ -211,13 +212,42 @@ pub fn Catalog.changes_after(self, since: Position, max_changes: PageSize) -> Pa
 
 // The same for just these satellites, in one page. It looks each of them up, so it takes no longer
 // however many others have changed.
-fn Catalog.listed_changes_after(self, since: Position, satellites: [Satellite]) -> Page {
+pub fn Catalog.listed_changes_after(self, since: Position, satellites: [Satellite]) -> Page {
+  claim result.until == @latest and not result.has_more
+  claim every satellite, change in @held {
+    if satellites.has(satellite) and change.position > since { result.changes.has(change) }
+  }
+
+  claim every change in result.changes {
+    satellites.has(change.set.satellite)
+      and change.position > since
+      and @held.get(change.set.satellite) == change
+  }
+
+  claim is_oldest_first(result.changes)
+  claim result.changes.all_distinct(change => change.set.satellite)
+
+  listed = in_order(satellites)
   var changes = List<Change>()
-  for satellite in Set.of(satellites) {
+  for at, satellite in listed {
+    // The changes so far are those of just the satellites that are done, once each.
+    invariant every done in listed[..at] {
+      if @held.get(done) is some(held) and held.position > since { changes.has(held) }
+    }
+
+    invariant every found in changes {
+      listed[..at].has(found.set.satellite)
+        and found.position > since
+        and @held.get(found.set.satellite) == found
+    }
+
+    invariant changes.all_distinct(found => found.position)
+
     if @held.get(satellite) is some(change) and change.position > since { changes.push(change) }
   }
 
   changes.sort_by_int(change => change.position)
+  prove changes.all_distinct(change => change.position)
   Page { changes, until: @latest, has_more: false }
 }
 
@@ -230,6 +260,9 @@ pub fn Catalog.page_for(self, scope: Scope, since: Position, max_changes: PageSi
 
 // Whether a page from this position would leave out any held set of the scope's.
 pub fn Catalog.would_skip_any(self, scope: Scope, since: Position) -> Bool {
+  claim result
+    == any satellite, change in @held { scope.has(satellite) and change.position <= since }
+
   @page_for(scope, 0, 1).changes.first() is some(oldest) and oldest.position <= since
 }
 

@@ -232,8 +232,33 @@ pub fn State.changes_after(self, since: Point, scope: Scope, max_changes: PageSi
 
   claim if result is some(news) {
     @catalog.position_of(since) is some(position)
-      and news.page == @catalog.page_for(scope, position, max_changes)
+      and news.page == match scope {
+        :everything => @catalog.changes_after(position, max_changes)
+        :only(listed) => @catalog.listed_changes_after(position, listed)
+      }
       and @catalog.position_of(news.next) == news.page.until
+  }
+
+  // The next point is for just the satellites that were asked for.
+  claim if result is some(news) and news.page.until > 0 { news.next.list_id() == scope.list_id() }
+
+  // A station misses nothing. A set that it follows is sent now, or comes after its next point, or
+  // came before the point that it sent, and that was for all satellites or for a list with this id.
+  claim if result is some(news) and @catalog.position_of(since) is some(position) {
+    every satellite, change in @catalog.held {
+      not scope.has(satellite)
+        or news.page.changes.has(change)
+        or (change.position > news.page.until and news.page.has_more)
+        or (change.position <= position
+          and (since.list_id() is none or since.list_id() == scope.list_id()))
+    }
+  }
+
+  // A station with a list pays for no other satellite, for none twice, and for no second page.
+  claim if result is some(news) and scope is :only(listed) {
+    news.page.changes.all(change => listed.has(change.set.satellite))
+      and news.page.changes.all_distinct(change => change.set.satellite)
+      and not news.page.has_more
   }
 
   position = try @catalog.position_of(since)

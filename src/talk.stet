@@ -68,6 +68,9 @@ fn carry_out(edit connection: listener.Connection, request: Request) -> Text {
     }
   }
 
+  // Asking changes no held set.
+  claim if request is not :push(_) { Relay.push never called }
+
   // A push that's cut off stores none of its sets.
   claim if fails { Relay.push never called }
 

@@ -88,8 +88,8 @@ pub proof fn forms_never_overlap(line_1: [u8], line_2: [u8]) {
 
   words = line_1.word_list()
   timestamp_has_no_mark(words[2])
-  prove has_no_mark(words[1])
-  prove has_no_mark(words[3])
+  prove has_no_mark(words[1])  // The satellite is all digits.
+  prove has_no_mark(words[3])  // So is the element number.
   last_word_ends_line(line_1)
   no_mark_between_words(line_1)
 }

@@ -111,6 +111,7 @@ pub fn restart_brings_back_the_same_sets(take running: Catalog, later: [Entry]) 
   }
 
   for at, change in checkpoint {
+    // The runs are all back, and the sets come back one at a time.
     invariant restarted.runs == runs
     invariant restarted.latest == if at == 0 { 0 } else { checkpoint[at - 1].position }
     invariant every i in 0..at {

@@ -27,7 +27,6 @@ proof fn line_reads_back(words: [[u8]]) {
   sum = element_set.digits_and_minus_signs(body)
   digit = signed_decimal(sum % 10)
   prove digit.size == 1 and digit[0] == '0' + sum % 10
-  join_in_two(words, [digit])
   words_read_back(words + [digit])
   prove line_of(words)[..line_of(words).size - 1] == body + " "
 }

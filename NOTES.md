@@ -4,7 +4,7 @@
 - **Is `UNKNOWN-POINT` right for a station that changes its list?** Read literally, the ticket on lists
   lets any point be sent with any list. But a station that added a satellite, or stopped sending a
   list, would then never get the sets that changed before its point, which breaks rule 5. So a point
-  stands for the list that it was given for, as "Other rules" says. A station that only drops a
+  stands for the list that it was given for, as README.md describes. A station that only drops a
   satellite may be told `UNKNOWN-POINT` too, since 64 characters can tell two lists apart, but can't
   hold one. Sparing it would mean saving every list that any station ever sends.
 
@@ -43,9 +43,6 @@
 - Pulls go on while the disk is full. They get `ERROR unavailable` only while something in the log
   can't be made safe on disk.
 - A relay with no sets gives the point `0`, with or without a list.
-- A point that was given without a list works with any list. One that was given for a list works with
-  the same satellites, however they're written. With other satellites or no list it gets
-  `UNKNOWN-POINT`, unless every held set that's asked for changed after it.
 - A satellite that's listed twice counts twice toward a list's 1,000, as in `PULL`.
 - No point is forgotten, however many starts follow. Each start that stores a set adds a few bytes for
   good.

@@ -1267,7 +1267,7 @@ test "with more than a page of sets, it still answers as the model does" (steps:
   })
 }
 
-// The model takes the rule on points and lists from NOTES.md. This asks only that no harm is done.
+// The model takes the rule on points and lists from README.md. This asks only that no harm is done.
 test "however a station changes its list, it ends up with the freshest set of each satellite" (
   rounds: List<(model.Satellite?, model.Listing?)>,
 ) {

@@ -827,7 +827,7 @@ test "a point is unknown once the log has lost its end, and to a relay with the 
     _ = push(first_sets([2, 3]))
     point = point_after("0")
     kill()
-    cut_before_record_of(sample(3, 1, 1))
+    cut_before_record_of(sample(3, 1, 1).line_1())
     before = checkpoint()
     start([])
     expect not before.was_logged("sets.torn")
@@ -843,11 +843,11 @@ test "a point is unknown once the log has lost its end, and to a relay with the 
 }
 
 // Each record of the log begins and ends with a line break.
-fn cut_before_record_of(set: Sample) {
-  expect scenarios.count_files_containing(set.line_1()) == 1
+fn cut_before_record_of(line_1: Str) {
+  expect scenarios.count_files_containing(line_1) == 1
   for path in ["data/sets.0", "data/sets.1"] {
     saved = scenarios.read_file_bytes(path) else continue
-    var end = saved.find_bytes(set.line_1()) else continue
+    var end = saved.find_bytes(line_1) else continue
     while not (saved[end - 1] == '\n' and saved[end] == '\n' and saved[end + 1].is_digit()) {
       end -= 1
     }
@@ -1205,6 +1205,112 @@ test "asking with a list saves nothing, and changes no other station's replies" 
     for request in ["0 7 9", "{p} 5", "{p} 7", "{p} 5 7"] { _ = since(request) }
     expect others.map(request => call("other", request)) == replies
     expect back_up() == files
+  })
+}
+
+// ## Sets that are lost between two pages
+
+// Expects a reply of these lines and MORE, and returns its point.
+fn expect_more(request: Str, lines: Str) -> Text {
+  (page, point) = split_point(call("station", "{request}\n"))
+  expect page == "{lines}MORE\n"
+  point else panic("no point was given")
+}
+
+// Follows SINCE until END, expects these satellites' nth sets in full pages, and returns the point.
+fn expect_pages(first_point: Str, satellites: [Int], n: Int) -> Text {
+  var point: Text = first_point
+  for page in satellites.chunks(1_000) {
+    point = if page.last() == satellites.last() {
+      expect_end("SINCE {point}", nth_sets(page, n))
+    } else {
+      expect_more("SINCE {point}", nth_sets(page, n))
+    }
+  }
+
+  point
+}
+
+fn stop_and_back_up() -> Backup {
+  send_sigterm()
+  backup = back_up()
+  start([])
+  backup
+}
+
+fn stop_and_restore(backup: Backup) {
+  send_sigterm()
+  restore(backup)
+  start([])
+}
+
+test "a MORE point is unknown once a set that was due on a later page is lost" {
+  with_relay_in_january(() => {
+    store_nth(from_to(1, 1_001), 1)
+    backup = if each(true, false) { some(stop_and_back_up()) } else { none }
+    store_nth([1], 2)
+    p = expect_more("SINCE 0", nth_sets(from_to(2, 1_001), 1))
+    if backup is some(files) {
+      stop_and_restore(files)
+    } else {
+      kill()
+      cut_before_record_of(nth_set(1, 2).lines()[0])
+      start([])
+    }
+
+    for round in 0..3 {
+      if round == 1 { store_nth([2_001, 2_002], 1) }
+      if round == 2 { restart(:terminated) }
+      for request in ["SINCE {p}", "SINCE-TLE {p}", "SINCE {p} 1"] {
+        expect call("station", "{request}\n") == "UNKNOWN-POINT\n"
+      }
+
+      _ = expect_more("SINCE 0", nth_sets(from_to(1, 1_000), 1))
+    }
+  })
+}
+
+test "a restore between two pages doesn't leave a station with stale orbits" {
+  with_relay_in_january(() => {
+    all = from_to(1, 3_000)
+    store_nth(all, 1)
+    a = expect_pages("0", all, 1)
+    store_nth(all, 2)
+    backup = stop_and_back_up()
+    store_nth(from_to(1, 500), 3)
+    b = expect_more("SINCE {a}", nth_sets(from_to(501, 1_500), 2))
+
+    stop_and_restore(backup)
+    expect since(b) == "UNKNOWN-POINT\n"
+    _ = expect_pages(a, all, 2)
+  })
+}
+
+test "a MORE point lasts if only sets that were stored after it was given are lost" {
+  with_relay_in_january(() => {
+    // Earlier builds ended the first page with this same word, whatever was left.
+    store_nth(from_to(1, 1_000), 1)
+    earlier_c = point_after("0")
+    store_nth(from_to(1_001, 1_500), 1)
+    c = each(expect_more("SINCE 0", nth_sets(from_to(1, 1_000), 1)), earlier_c)
+    backup = stop_and_back_up()
+    store_nth([7], 2)
+
+    rest = nth_sets(from_to(1_001, 1_500), 1)
+    for round in 0..3 {
+      if round == 1 {
+        wait(2h, jumps: 4)
+        expect scenarios.count_files_containing(nth_set(7, 1).lines()[0]) == 0
+        restart(:terminated)
+      }
+
+      if round == 2 { restart(:killed) }
+      _ = expect_end("SINCE {c}", rest + nth_set(7, 2))
+    }
+
+    stop_and_restore(backup)
+    _ = expect_end("SINCE {c}", rest)
+    _ = expect_end("SINCE {c} 7 1500", nth_set(1_500, 1))
   })
 }
 

@@ -122,6 +122,13 @@ pub fn Catalog.run_at(self, position: Int) -> RunId? {
   @runs.last_where(run => run.first <= position)?.id
 }
 
+// Whether every set that the other catalog has stored was stored in this one too, going by what a
+// run and a position stand for.
+pub spec fn Catalog.has_history_of(self, other: Catalog) -> Bool {
+  other.latest == 0
+    or (other.latest <= @latest and @run_at(other.latest) == other.run_at(other.latest))
+}
+
 // Returns none unless this catalog's history has every change up to the point.
 pub fn Catalog.position_of(self, point: Point) -> Position? {
   :after(run, position, _) = point else return 0

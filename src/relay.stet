@@ -239,6 +239,14 @@ pub fn State.changes_after(self, since: Point, scope: Scope, max_changes: PageSi
       and @catalog.position_of(news.next) == news.page.until
   }
 
+  // Whatever becomes of the data, the next point is known to exactly those catalogs that have all
+  // that this one has stored. In any other, a set that's due later could be back before the point.
+  claim if result is some(news) {
+    every other: Catalog {
+      (other.position_of(news.next) is not none) == other.has_history_of(@catalog)
+    }
+  }
+
   // The next point is for just the satellites that were asked for.
   claim if result is some(news) and news.page.until > 0 { news.next.list_id() == scope.list_id() }
 

@@ -62,3 +62,60 @@ test megabytes_for {
   10_923    => 33
   1_000_000 => 2_930
 }
+
+// ## Pages, while sets are lost
+
+type Few = Int where 1 <= it <= 3
+type Event = pushed(Few) | asked(max_changes: Few) | backed_up | restored
+type Events = List<Event> where it.size <= 8
+
+// A relay's sets, and the event that stored each, which tells it from one that's pushed again.
+data Folder { catalog: Catalog, history: List<Int> }
+
+data Station {
+  point: Point = :start,
+  stored_then: List<Int> = [],  // the relay's history when it gave that point
+  sets: Map<Satellite, ElementSet> = Map(),
+}
+
+fn Station.ask(edit self, state: State, history: [Int], max_changes: Few) {
+  found = state.changes_after(@point, :everything, max_changes)
+  expect (found is none) == not history.starts_with(@stored_then)
+  News { page, next } = found else {
+    self = Station {}
+    return
+  }
+
+  for change in page.changes { @sets[change.set.satellite] = change.set.value }
+  @point = next
+  @stored_then = copy history
+  if not page.has_more {
+    expect state.pull([1, 2, 3]) == [copy @sets.get(1), copy @sets.get(2), copy @sets.get(3)]
+  }
+}
+
+// Small pages put most of these losses between two of them.
+test "whenever sets are lost, a station is told so exactly if one was stored before its point" (
+  events: (Events, Events, Events),
+) {
+  var log = wal.open("data", "sets", _ => true)
+  var state = State.new(Catalog.new(), max_satellites: 3, run_id: 0), history = List<Int>()
+  var backup = Folder { catalog: Catalog.new(), history }, station = Station {}
+  drawn = events.0 + [:backed_up] + events.1 + [:asked(1), :restored] + events.2
+  with wal.Wal = edit log {
+    for i, event in drawn + [:asked(3), :asked(3)] {
+      match event {
+        :pushed(satellite) => {
+          history.push(i)
+          expect push_sample(edit state, satellite, history.size) is none
+        }
+        :asked(max_changes) => station.ask(state, history, max_changes)
+        :backed_up => backup = Folder { catalog: state.catalog, history }
+        :restored => {
+          state = State.new(backup.catalog, max_satellites: 3, run_id: i)
+          history = backup.history
+        }
+      }
+    }
+  }
+}

@@ -15,9 +15,9 @@
 3. A line whose check digit is wrong is never stored.
 4. A pull never returns a set older than one whose push was already acknowledged.
 5. A station that follows `SINCE` either misses no satellite's freshest set or is told
-   `UNKNOWN-POINT`, even after the relay has lost sets. So does one that follows `SINCE-TLE`, though
-   `NO-TLE` takes the place of a set in the relay's own form. With a list, that holds of each satellite
-   in it, however the list has changed.
+   `UNKNOWN-POINT`, even if sets are lost between two pages. So does one that follows `SINCE-TLE`,
+   though `NO-TLE` takes the place of a set in the relay's own form. With a list, that holds of each
+   satellite in it, however the list has changed.
 6. A restart that serves holds exactly the sets that were saved, whatever the clock or the memory
    limit.
 7. No push stores a set whose epoch is more than 14 days ahead of the relay's clock.

@@ -20,9 +20,13 @@ pub type RunId = Int where it >= 0
 // back, so its id and a position stand for just one history, however the log is cut or copied.
 pub data Run { id: RunId, first: Position }
 
-// What a station is given to ask from next: a position, and the run that stored the set there. If
-// the station sent a list, it has only seen those satellites, so the point has the list's id too.
-pub type Point = start | after(RunId, Position, ListId?)
+// What a station is given to ask from next. It names the latest position, and the run that stored
+// the set there. If the station sent a list, it has only seen those satellites, so the point has
+// the list's id too. If it has more pages to read, the point also says how far it has got.
+pub type Point =
+  | start
+  | after(RunId, Position, ListId?)
+  | partway(RunId, latest: Position, reached: Position)
 
 pub fn Point.list_id(self) -> ListId? {
   :after(_, _, list_id) = self else return none
@@ -129,17 +133,28 @@ pub spec fn Catalog.has_history_of(self, other: Catalog) -> Bool {
     or (other.latest <= @latest and @run_at(other.latest) == other.run_at(other.latest))
 }
 
-// Returns none unless this catalog's history has every change up to the point.
+// Where to go on from. Returns none unless this catalog's history has every change that had been
+// made when the point was given.
 pub fn Catalog.position_of(self, point: Point) -> Position? {
-  :after(run, position, _) = point else return 0
-  if position <= @latest and @run_at(position) == run { position } else { none }
+  (run, latest, reached) = match point {
+    :start => return 0
+    :after(run, latest, _) => (run, latest, latest)
+    :partway(run, latest, reached) => (run, latest, reached)
+  }
+
+  if reached <= latest <= @latest and @run_at(latest) == run { reached } else { none }
 }
 
 pub fn Catalog.point_at(self, position: Position, list_id: ListId? = none) -> Point? {
-  claim if position <= @latest and result is some(point) { @position_of(point) == position }
+  // A list has only one page.
+  proved require position == @latest or (position < @latest and list_id is none)
+
+  claim if result is some(point) { @position_of(point) == position }
   claim if position > 0 and result is some(point) { point.list_id() == list_id }
 
-  if position == 0 { :start } else { :after(try @run_at(position), position, list_id) }
+  if @latest == 0 { return :start }
+  run = try @run_at(@latest)
+  if position < @latest { :partway(run, @latest, position) } else { :after(run, @latest, list_id) }
 }
 
 // The sets that changed after one position and up to `until`, which is where to ask from next.

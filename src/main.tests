@@ -971,6 +971,8 @@ test "a number that was once a point is unknown, like any other word, and the co
       "1-",
       "0-3-",
       "0-3-7",
+      "0-3+",
+      "0-3+2",
       "9".repeat(65),
       "é",
     ] {

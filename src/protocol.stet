@@ -64,19 +64,27 @@ fn point_word(point: Point) -> Text {
     :start => "0"
     :after(run, position, none) => "{run}-{position}"
     :after(run, position, some(list_id)) => "{run}-{position}-{list_id}"
+    :partway(run, latest, reached) => "{run}-{latest}+{reached}"
   }
 }
 
 fn parse_point(word: [u8]) -> Point? {
   if word.parse_digits(10) == 0 { return :start }
-  (run, rest) = word.cut('-')
+  (first, rest) = word.cut('-')
+  run = try RunId.of(try first.parse_digits(10))
+  if (try rest).cut('+') is (latest, some(reached)) {
+    return :partway(run, try parse_position(latest), try parse_position(reached))
+  }
+
   (position, list_id) = (try rest).cut('-')
   :after(
-    try RunId.of(try run.parse_digits(10)),
-    try Position.of(try position.parse_digits(10)),
+    run,
+    try parse_position(position),
     if list_id is some(digits) { some(try ListId.of(try digits.parse_digits(10))) } else { none },
   )
 }
+
+fn parse_position(word: [u8]) -> Position? { Position.of(try word.parse_digits(10)) }
 
 fn parse_scope(words: [Str]) -> Scope? {
   if words.is_empty() { :everything } else { :only(try parse_satellites(words)) }

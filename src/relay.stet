@@ -24,7 +24,7 @@ pub type State {
     @run_id == old @run_id and every point: Point {
       was = (old @catalog).position_of(point)
       @catalog.position_of(point) == was
-        or (was is none and point is :after(run, _, _) and run == @run_id)
+        or (was is none and point is :after(run, _, _) | :partway(run, _, _) and run == @run_id)
     }
   }
 

@@ -26,6 +26,8 @@
 9. A station is sent only the form that it asked for, and never an older set because of its form.
 10. A reply to a list never has a satellite that isn't in it, or a satellite twice.
 11. Asking with a list changes no held set, and no other station's replies.
+12. Connections that have been idle, which is silent between requests, for over five seconds never
+    keep a tracker out.
 
 ## Other rules
 - The first set for a satellite is stored whatever its element number, and however old its epoch.
@@ -48,4 +50,11 @@
   good.
 - A request's first line may have up to 16 KB. A longer one gets `ERROR line-too-long`, whatever list
   is in it.
-- A connection is closed after 10 minutes of silence, or if a request takes over a minute to arrive.
+- A connection is closed if a request takes over a minute to arrive, or if its client reads none of a
+  reply for a minute. Until then it keeps its place, however long it has stalled.
+- A connection that has never sent a byte counts as idle from when it was opened. If the relay is full
+  and more than three such are under five seconds old, the newest may get `ERROR busy` to let in a new
+  client.
+- A reply that the system has already taken for sending counts as being read only while the relay can
+  see it go. After ten seconds with no sign of that, its connection may give way, and the rest of the
+  reply is still delivered.

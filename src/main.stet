@@ -43,6 +43,7 @@ claim never uses network.io except [
   config.reserve_port,
   listener.serve,
   listener.Connection.address,
+  listener.Connection.fill_buffer,
   listener.Connection.read_line,
   listener.Connection.send,
   listener.Connection.flush,

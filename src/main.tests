@@ -1606,6 +1606,13 @@ test "a connection is closed after 10 minutes of silence, counted from its last 
   })
 }
 
+test "a connection that never asks is closed after 10 minutes too" {
+  with_relay(() => {
+    expect not closes_within("station", 9m + 58s)
+    expect closes_within("station", 4s)
+  })
+}
+
 // Sends a push a piece at a time, 15 seconds apart, and holds back its last line.
 fn trickle_for_45_seconds(set: Sample) {
   expect send("tracker", "PULL 5\n") == "NONE 5\nEND\n"
@@ -1634,7 +1641,8 @@ test "a request that takes over a minute closes the connection, though its bytes
 
 test "a shutdown doesn't wait for an idle client" {
   with_relay(() => {
-    expect push([sample(5, 1, 1)]) == "STORED 5\n"
+    expect send("tracker", push_request([sample(5, 1, 1)])) == "STORED 5\n"
+    expect not closes_within("yet to ask", 100ms)
     before = checkpoint()
     send_sigterm()
     expect before.exit_codes() == [0]

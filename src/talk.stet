@@ -16,12 +16,16 @@ pub const options: listener.Options = listener.Options {
   shutdown_timeout: 4s,
   files_per_connection: 0,
   memory_per_connection: 2 << 20,  // The largest request and its reply.
+  evict_when_full: :never,         // `wait_for_request` makes the one exception.
+  // This turns off the listener's limit for each Internet address. No idle connection gives way to
+  // a client that's over it, so a site's stations could shut out its tracker.
+  behind_proxy: true,
   limits: tasks.Limits { cpu: :per_slice(10s), memory: 16 << 20 },
 }
 
 pub fn handle_connection(edit connection: listener.Connection) {
   loop {
-    connection.mark_idle()  // A shutdown doesn't wait for a connection that is between requests.
+    wait_for_request(edit connection)
     line = connection.read_line(max_request_size).utf8_lossy()
 
     // After a bad request there's no telling where the next one begins, so the connection ends.
@@ -37,6 +41,23 @@ pub fn handle_connection(edit connection: listener.Connection) {
     // Otherwise it would be held back while the next request waits for the disk.
     connection.flush()
   }
+}
+
+// After five seconds of this wait, the connection gives way if a new client needs its place. It's
+// safe again from the request's first byte, however slowly the rest comes.
+fn wait_for_request(edit connection: listener.Connection) {
+  connection.mark_idle()  // A shutdown doesn't wait for a connection that is between requests.
+  if connection.buffered_size() > 0 { return }
+
+  began = Clock.monotonic()
+  connection.evict_when_full = :any_idle
+  connection.fill_buffer() catch :full {
+    // The listener says :full of a client that has never asked, however long it has been idle.
+    was_idle = Clock.monotonic() - began >= options.first_byte_timeout_when_full
+    fail if was_idle { listener.EndReason.idle } else { listener.EndReason.full }
+  }
+
+  connection.evict_when_full = :never
 }
 
 fn carry_out(edit connection: listener.Connection, request: Request) -> Text {

@@ -72,17 +72,23 @@ test "a new client takes the place of one that's idle, and of no other" (
         if not is_recent { scenarios.wait(5s) }
       }
 
-      idle_count = clients.count(client => client.is_idle())
-      for i in 0..idle_count {
+      // In a flood of clients that haven't sent a byte, all but the first three are turned away
+      // late, to let in one that may.
+      flood = List
+        .filled_by(places, i => i)
+        .filter(i => clients[i] == Client { doing: :nothing_yet, is_recent: true })
+      turned_away = flood[min(3, flood.size)..]
+      for i in 0..clients.count(client => client.is_idle()) + turned_away.size {
         expect send("new {i}", "PULL 9\n").bytes() == "NONE 9\nEND\n"
       }
 
       expect send("one too many", "PULL 9\n").bytes() == "ERROR busy\n"
 
       for i, client in clients {
-        if client.is_idle() {
+        if client.is_idle() or turned_away.has(i) {
           last = send("{i}", "")
-          expect last.is_closed() and last.bytes() == ""
+          expect last.is_closed()
+            and last.bytes() == if client.is_idle() { "" } else { "ERROR busy\n" }
         } else {
           expect send("{i}", push_of(i)[client.bytes_sent()..]).bytes() == "STORED {i + 1}\n"
         }

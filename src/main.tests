@@ -647,6 +647,74 @@ test "after SIGTERM, a log whose two files are both empty gives exit code 4" {
   })
 }
 
+const log_files: List<Text> = ["data/sets.0", "data/sets.1"]
+
+type Loss = emptied | removed
+
+// Loses both of the log's files, and expects each start to exit with 4 and change nothing.
+fn expect_refused_after(loss: Loss) {
+  for path in log_files {
+    befall(path, if loss is :emptied { :cut_to(0) } else { :removed })
+  }
+
+  files = back_up()
+  for _ in 0..2 { expect exit_code_of_a_start() == 4 and back_up() == files }
+}
+
+test "after a crash just as the first set is acknowledged, a lost log gives exit code 4" {
+  with_relay_in_january(() => {
+    // The bad request closes the connection, so the scene doesn't wait for more of the reply.
+    expect call("tracker", "PUSH 1\n{nth_set(7, 1)}BYE\n") == "STORED 7\nERROR bad-request\n"
+    if each(false, true) { power_loss() } else { kill() }
+    expect_refused_after(each(Loss.all))
+
+    empty_the_folder()
+    start([])
+    expect pull("7") == "NONE 7\nEND\n"
+  })
+}
+
+// An earlier build left no mark unless it was stopped by SIGTERM.
+fn stop_and_put_unmarked(folder: [(Str, [u8])]) {
+  stop_and_put(folder)
+  for name in ["has-sets", "sets.end"] { scenarios.remove_file("data/{name}") }
+}
+
+test "an earlier build's log isn't taken for a new one, once its sets have been served" {
+  with_relay(() => {
+    stop_and_put_unmarked(old_999_sets)
+    start([])
+    if each(true, false) { expect pull("7") == "{sample(7, 1, 1).lines()}END\n" }
+    if each(false, true) { power_loss() } else { kill() }
+    expect_refused_after(each(Loss.all))
+  })
+}
+
+test "a relay that crashes before any push starts again, even without its log" {
+  with_relay_in_january(() => {
+    expect pull("7") == "NONE 7\nEND\n"
+    if each(false, true) { power_loss() } else { kill() }
+    if each(false, true) {
+      for path in log_files { befall(path, :cut_to(0)) }
+    }
+
+    start([])
+    store_nth([7], 1)
+  })
+}
+
+test "a log that has only lost its end still starts, though that held every set" {
+  with_relay_in_january(() => {
+    store_nth([7], 1)
+    kill()
+    cut_before_record_of(nth_set(7, 1).lines()[0])
+    start([])
+    for how in Stop.all { restart(how) }
+    expect pull("7") == "NONE 7\nEND\n"
+    store_nth([7], 1)
+  })
+}
+
 test "whatever fails as it stops and starts, a sound log isn't taken for an emptied one" {
   with_relay(() => {
     sets = twenty_sets[..each(0, 1)]

@@ -39,6 +39,16 @@ claim before listener.Connection.send(_, sent) inside talk.handle_connection {
       and after talk.carry_out returned _ { relay.has_synced() })
 }
 
+// Nobody hears from a relay with sets until its folder is marked as having them, so that a lost log
+// can't pass for a new one, however the relay ends.
+claim before listener.Connection.send(_, sent) inside talk.handle_connection {
+  sent == "ERROR bad-request\n"
+    or sent == "ERROR unavailable\n"
+    or after talk.carry_out returned _ {
+      (Relay.has_sets returned false) or (data_folder.mark_as_having_sets returned _)
+    }
+}
+
 claim never uses network.io except [
   config.reserve_port,
   listener.serve,

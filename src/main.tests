@@ -690,6 +690,30 @@ test "an earlier build's log isn't taken for a new one, once its sets have been 
   })
 }
 
+test "whatever fails during the first push, the relay starts again, and guards any set it showed" {
+  with_relay(() => {
+    set = sample(5, 1, 1)
+    (first, second, pulled) = simulate(
+      () => tasks.all(
+        () => push([set]),
+        () => call("other tracker", push_request([set])),
+        () => pull("5"),
+      )
+    )
+
+    power_loss()
+    files = back_up()
+    was_shown = [first, second].any(reply => reply.contains("STORED") or reply.contains("advanced"))
+      or pulled.contains(set.line_1())
+    if was_shown { expect_refused_after(:emptied) }
+
+    restore(files)
+    start([])
+    held = pull("5")
+    expect held == "{set.lines()}END\n" or (held == "NONE 5\nEND\n" and not was_shown)
+  })
+}
+
 test "a relay that crashes before any push starts again, even without its log" {
   with_relay_in_january(() => {
     expect pull("7") == "NONE 7\nEND\n"

@@ -28,6 +28,8 @@
 11. Asking with a list changes no held set, and no other station's replies.
 12. Connections that have been idle, which is silent between requests, for over five seconds never
     keep a tracker out.
+13. A log that held an acknowledged set is never taken for a new one, unless the whole folder is
+    emptied.
 
 ## Other rules
 - The first set for a satellite is stored whatever its element number, and however old its epoch.
@@ -42,8 +44,8 @@
 - In a standard set, leading spaces come before any leading zeros, and a satellite with a letter has
   no spaces.
 - A set whose push was cut short by a crash may be held after the restart, though nobody saw it before.
-- Pulls go on while the disk is full. They get `ERROR unavailable` only while something in the log
-  can't be made safe on disk.
+- Pulls go on while the disk is full. They get `ERROR unavailable` only while something in the log,
+  or the empty file `has-sets`, can't be made safe on disk.
 - A relay with no sets gives the point `0`, with or without a list.
 - A satellite that's listed twice counts twice toward a list's 1,000, as in `PULL`.
 - No point is forgotten, however many starts follow. Each start that stores a set adds a few bytes for

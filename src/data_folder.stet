@@ -1,7 +1,6 @@
 // Opens the log, unless the folder has lost its sets or has more than the relay has memory for.
 import error
 import io
-import logging
 import server/config
 import server/wal
 import ./catalog { Catalog }
@@ -52,12 +51,29 @@ const shortest_set = "1 1 2027-01-01T00:00:00Z 0 7\n2 1 x 3"
 // ever dropped, so a mark in the folder tells the two apart.
 fn mark_in(folder: Path) -> Path { "{folder}/has-sets" }
 
-pub fn mark_as_having_sets(folder: Path) {
-  {
-    if not io.exists(mark_in(folder)) { io.save(mark_in(folder), "") }
-  } catch reason {
-    logging.warn("can't mark the data as having sets", [("reason", "{reason}")])
+pub shared port Mark = MarkState { path_if_unsaved, note_saved }
+
+// Each run saves the mark again, since the one that made it may have been killed before the sync.
+pub type MarkState { folder: Path, is_saved: Bool = false }
+
+pub fn MarkState.new(take folder: Path) -> MarkState { MarkState { folder } }
+
+pub fn MarkState.path_if_unsaved(self) -> Path? {
+  if @is_saved { none } else { mark_in(@folder) }
+}
+
+pub fn MarkState.note_saved(edit self) { @is_saved = true }
+
+// Call this only once a set is on disk. The mark is empty, so that a full disk can still take it.
+pub fn mark_as_having_sets() {
+  claim if succeeds {
+    (Mark.path_if_unsaved returned none) or (io.File.sync returned _)
   }
+
+  claim before Mark.note_saved() { io.File.sync returned _ }
+
+  io.open_to_write(Mark.path_if_unsaved() else return).sync()
+  Mark.note_saved()
 }
 
 // Call this before `wal.open`, which would make new files.

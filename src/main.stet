@@ -13,7 +13,7 @@ import server/config
 import server/listener
 import server/wal
 import ./catalog { Catalog }
-import ./data_folder
+import ./data_folder { Mark, MarkState }
 import ./records
 import ./relay { Relay }
 import ./talk
@@ -45,9 +45,11 @@ claim before listener.Connection.send(_, sent) inside talk.handle_connection {
   sent == "ERROR bad-request\n"
     or sent == "ERROR unavailable\n"
     or after talk.carry_out returned _ {
-      (Relay.has_sets returned false) or (data_folder.mark_as_having_sets returned _)
+      (relay.State.has_sets returned false) or (data_folder.mark_as_having_sets returned _)
     }
 }
+
+claim never uses Mark.note_saved except [data_folder.mark_as_having_sets]
 
 claim never uses network.io except [
   config.reserve_port,
@@ -70,12 +72,11 @@ fn main() {
   max_satellites = relay.satellites_that_fit(runtime.read(:memory_limit))
   var catalog = Catalog.new()
   var log = data_folder.open_log(data.path(), edit catalog, max_satellites)
-  with wal.Wal = edit log {
+  with wal.Wal = edit log, Mark = MarkState.new(data.path()) {
     with Relay = relay.State.new(catalog, max_satellites, clock.random_id(Int.max_value())) {
       _ = Relay.prepare_points()  // If the disk is full, each SINCE tries again.
       has_listened = tasks.cancel_when(() => serve(address), relay.run_log)
       if not has_listened { tasks.quit(1) }
-      if Relay.has_sets() { data_folder.mark_as_having_sets(data.path()) }
     }
   }
 }
@@ -84,6 +85,9 @@ fn serve(address: net.Address) -> Bool {
   // A start after a crash makes a checkpoint. If serving began first, repeated crashes would keep
   // the log growing.
   while wal.is_checkpoint_due() and tasks.sleep(10ms) is :woke {}
+
+  // This marks an earlier build's folder. If the disk fails, each reply tries again.
+  _ = relay.make_safe()
 
   listener.serve(
     address.host,

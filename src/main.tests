@@ -690,6 +690,18 @@ test "an earlier build's log isn't taken for a new one, once its sets have been 
   })
 }
 
+test "an earlier build's sets are marked and served even if the disk is full" {
+  with_relay(() => {
+    stop_and_put_unmarked(three_old_sets)
+    set_disk_fault(:full)
+    start([])
+    expect pull("1") == "{sample(1, 1, 1).lines()}END\n"
+    kill()
+    set_disk_fault(:ok)
+    expect_refused_after(:emptied)
+  })
+}
+
 test "whatever fails during the first push, the relay starts again, and guards any set it showed" {
   with_relay(() => {
     set = sample(5, 1, 1)

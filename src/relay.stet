@@ -3,6 +3,7 @@
 import logging
 import server/wal
 import ./catalog { Catalog, Change, Page, PageSize, Point, Position, Run, RunId, Snapshot, Stale }
+import ./data_folder
 import ./element_set { ElementSet, Epoch, Field, Satellite }
 import ./records
 import ./scope { Scope }
@@ -334,15 +335,40 @@ pub spec fn has_synced() -> Bool {
   any wal.last_seq() returned n { wal.wait_synced(n) returned true }
 }
 
-// Holds a reply back until all that it could have seen is on disk, and returns none if the disk
-// fails. Pulls and refusals wait too. Otherwise a power failure could take back a set that a
-// station already has, and with it the point that the station was given.
+// Waits until all that the relay holds is on disk, along with the mark that says it has sets.
+// Returns false if the disk fails.
+pub fn make_safe() -> Bool {
+  claim if result {
+    has_synced()
+  } else {
+    (wal.wait_synced returned false) or (data_folder.mark_as_having_sets failed _)
+  }
+
+  // So a crash during the first push can't leave a mark beside a log with no set.
+  claim before data_folder.mark_as_having_sets() {
+    (Relay.has_sets returned true) and after Relay.has_sets returned _ { has_synced() }
+  }
+
+  has_sets = Relay.has_sets()
+  if not wal.wait_synced(wal.last_seq()) { return false }
+  if not has_sets { return true }
+  data_folder.mark_as_having_sets() catch reason {
+    logging.error("can't mark the data as having sets", [("reason", "{reason}")])
+    return false
+  }
+
+  true
+}
+
+// Holds a reply back until all that it could have seen is safe, and returns none if the disk fails.
+// Pulls and refusals wait too. Otherwise a power failure could take back a set that a station
+// already has, and with it the point that the station was given.
 pub fn once_saved(take reply: Text) -> Text? {
   claim if result is some(saved) {
     saved == old reply and has_synced()
   } else {
-    wal.wait_synced returned false
+    make_safe returned false
   }
 
-  if wal.wait_synced(wal.last_seq()) { reply } else { none }
+  if make_safe() { reply } else { none }
 }

@@ -3,6 +3,7 @@
 import server/scenarios { write_bytes }
 import server/wal
 import ./catalog { Catalog }
+import ./data_folder { Mark, MarkState }
 import ./samples { push_request, sample }
 
 with scenarios
@@ -11,7 +12,7 @@ const places = 5
 
 fn small_relay(max_per_address: Int?) -> u8 {
   var log = wal.open("data", "sets", _ => true) catch _ { return 1 }
-  with wal.Wal = edit log {
+  with wal.Wal = edit log, Mark = MarkState.new("data") {
     with Relay = relay.State.new(Catalog.new(), max_satellites: places, run_id: 7) {
       _ = tasks.cancel_when(() => serve(max_per_address), relay.run_log)
     }

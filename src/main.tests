@@ -1062,6 +1062,42 @@ test "old data opens with a set that would now be too far ahead" {
   })
 }
 
+// The build at 47245b9 took a leap second for the second after it, so it stored all three of these.
+const old_leap_second = embed "old_data/leap_second/"
+const after_midnight = "1 7 2017-01-01T00:00:00.2Z 1 5\n2 7 x 9\n"
+
+const leap_and_other =
+  "1 7 2016-12-31T23:59:60.5Z 2 8\n2 7 x 9\n1 8 2026-01-01T00:00:00Z 1 4\n2 8 x 0\n"
+
+test "old data opens with a set from a leap second that replaced one from the next second" {
+  with_relay_in_january(() => {
+    expect call("tracker", "PUSH 3\n{after_midnight}{leap_and_other}")
+      == "STORED 7\nREFUSED 7 epoch not-advanced\nSTORED 8\n"
+
+    stop_and_put(old_leap_second)
+    if each(false, true) { scenarios.remove_file("data/sets.end") }  // as a kill leaves it
+    start([])
+    for round in 0..3 {
+      if round == 1 { restart(:killed) }
+      if round == 2 {
+        wait(2h, jumps: 4)
+        restart(:terminated)
+      }
+
+      expect pull("7 8") == "{leap_and_other}END\n" and since("0") == "{leap_and_other}END\n"
+    }
+
+    expect call("tracker", "PUSH 1\n1 7 2016-12-31T23:59:60.4Z 3 8\n2 7 x 9\n")
+      == "REFUSED 7 epoch not-advanced\n"
+    newest = "1 7 2017-01-01T00:00:00.2Z 3 7\n2 7 x 9\n"
+    expect call("tracker", "PUSH 1\n{newest}") == "STORED 7\n"
+    expect call("tracker", "PUSH 1\n1 7 2016-12-31T23:59:60.5Z 4 0\n2 7 x 9\n")
+      == "REFUSED 7 epoch not-advanced\n"
+    restart(:killed)
+    expect pull("7") == "{newest}END\n"
+  })
+}
+
 test "a number that was once a point is unknown, like any other word, and the connection goes on" {
   with_relay(() => {
     start_on(three_old_sets)

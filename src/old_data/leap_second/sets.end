@@ -1,0 +1,2 @@
+
+1368925001 204 4 1 15

@@ -1,4 +1,4 @@
-import ./samples { Sample, sample }
+import ./samples { Sample, sample, with_check_digit }
 
 type Few = Int where 1 <= it <= 4
 
@@ -48,4 +48,61 @@ test "a record that breaks a rule isn't replayed" {
   expect not replay(edit catalog, record(8, sample(5, 2, 3)))
   expect not replay(edit catalog, "not a record")
   expect replay(edit catalog, record(8, next))
+}
+
+// Times around a leap second, with their order on a clock, and as the first builds took them.
+table Time    | spelling: Str               | on_clock: Int | at_first: Int {
+  before      | "2016-12-31T23:59:59.9Z"    | 0             | 0
+  leap_begins | "2016-12-31T23:59:60Z"      | 1             | 1
+  in_leap     | "2016-12-31T15:59:60.5-08"  | 2             | 3
+  leap_ends   | "2016-12-31T23:59:60.9999Z" | 3             | 4
+  midnight    | "2017-01-01T00:00:00Z"      | 4             | 1
+  just_after  | "2017-01-01T00:00:00.2Z"    | 5             | 2
+  half_past   | "2017-01-01T01:00:00.5+01"  | 6             | 3
+  next_second | "2017-01-01T00:00:01Z"      | 7             | 5
+}
+
+type OneOrTwo = Int where 1 <= it <= 2
+
+data Saved { satellite: OneOrTwo, time: Time, number: Few }
+
+fn Saved.line_1(self) -> Text {
+  with_check_digit("1 {@satellite} {@time.spelling} {@number}")
+}
+
+// Before runs were saved, some builds used one order and some the other.
+test "a record is replayed exactly if some build could have stored it there" (
+  before_runs: List<Saved>,
+  since_runs: List<Saved>,
+) {
+  var catalog = Catalog.new(), held = List<Saved>()
+  for i, set in before_runs + since_runs {
+    is_early = i < before_runs.size
+    if i == before_runs.size {
+      expect replay(edit catalog, encode(:run(Run { id: 7, first: 1 })))
+    }
+
+    could_be_stored = held.all(
+      was => was.satellite != set.satellite
+        or (set.number > was.number
+          and (set.time.on_clock > was.time.on_clock
+            or (is_early and set.time.at_first > was.time.at_first)))
+    )
+    (position, line_1, line_2) = (i + 1, set.line_1(), with_check_digit("2 {set.satellite} x"))
+    saved = if is_early {
+      bytes.encode(RecordV1 { position, line_1, line_2 })
+    } else {
+      bytes.encode(Record { position, event: :stored(line_1, line_2) })
+    }
+
+    expect replay(edit catalog, saved) == could_be_stored
+    if could_be_stored {
+      held = held.filter(was => was.satellite != set.satellite) + [set]
+    }
+  }
+
+  for each_start in [catalog, rebuilt_from_checkpoint(catalog)] {
+    expect each_start.snapshot().changes.map(change => copy change.set.line_1)
+      == held.map(set => set.line_1())
+  }
 }

@@ -10,7 +10,8 @@
 
 ## Rules that must always hold
 1. A satellite's set is only ever replaced by one with both a later epoch and a higher element
-   number, whatever the form of either.
+   number, whatever the form of either. A start keeps what an early build did, even where that took a
+   leap second for the second after it.
 2. A push that doesn't advance both is refused, changes nothing, and is told which didn't advance.
 3. A line whose check digit is wrong is never stored.
 4. A pull never returns a set older than one whose push was already acknowledged.

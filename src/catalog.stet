@@ -48,12 +48,15 @@ pub type Catalog {
   claim @by_position.is_valid()
   claim every satellite, change in @held { @by_position.get(change.position) == satellite }
   claim every entry in @by_position.entries() { @held.get(entry.value)?.position == entry.key }
-  // No satellite is ever dropped, or moved back to an older orbit.
+  // No satellite is ever dropped, or moved back to an older orbit, except as an early build's log
+  // is replayed. A push begins a run before it stores anything.
   claim every method {
     every satellite: Satellite {
       if (old self).freshest(satellite) is some(was) {
         @freshest(satellite) is some(now)
-          and (now == was or (now.epoch > was.epoch and now.number > was.number))
+          and (now == was
+            or (now.epoch > was.epoch and now.number > was.number)
+            or ((old @runs).is_empty() and advanced_in_early_builds(was, now)))
       }
     }
   }
@@ -73,8 +76,30 @@ pub spec fn Catalog.has_begun(self, earlier: Catalog, run: Run) -> Bool {
   @runs == earlier.runs + [run] and identical(@held, earlier.held) and @latest == earlier.latest
 }
 
+// The first builds took a leap second for the second after it. They saved no runs.
+spec fn advanced_in_early_builds(was: ElementSet, now: ElementSet) -> Bool {
+  now.number > was.number
+    and (now.epoch.seconds - was.epoch.seconds) * 1_000_000 > was.epoch.micros - now.epoch.micros
+}
+
 pub spec fn Catalog.may_store(self, change: Change) -> Bool {
-  change.position > @latest and @staleness(change.set) is none
+  change.position > @latest
+    and (@staleness(change.set) is none
+      or (@runs.is_empty()
+        and @freshest(change.set.satellite) is some(held)
+        and advanced_in_early_builds(held, change.set)))
+}
+
+// Whether this build or an earlier one could have stored this next.
+pub fn Catalog.can_replay(self, change: Change) -> Bool {
+  claim result == @may_store(change)
+
+  if change.position <= @latest { return false }
+  stale = @staleness(change.set) else return true
+  stale is :epoch
+    and @runs.is_empty()
+    and @freshest(change.set.satellite) is some(held)
+    and change.set.epoch.posix_micros() > held.epoch.posix_micros()
 }
 
 pub fn Catalog.freshest(self, satellite: Satellite) -> read ElementSet? {
@@ -102,10 +127,8 @@ pub fn Catalog.staleness(self, offered: ElementSet) -> Stale? {
 }
 
 pub fn Catalog.store(edit self, take change: Change) {
-  proved require @staleness(change.set) is none
-
-  // So the set comes after every point that a station has been given.
-  proved require change.position > @latest
+  // So the set advances, and comes after every point that a station has been given.
+  proved require @may_store(change)
 
   claim @is_after(old self, old change)
 

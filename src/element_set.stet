@@ -35,6 +35,9 @@ pub data Epoch { seconds: Int, micros: Int }
 
 Epoch is Ordered
 
+// This takes a leap second for the second after it.
+pub fn Epoch.posix_micros(self) -> i128 { i128(@seconds) * 1_000_000 + @micros }
+
 // Only `parse` makes one of these.
 pub type ElementSet {
   pub readonly satellite: Satellite,

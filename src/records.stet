@@ -84,10 +84,7 @@ pub fn replay(edit catalog: Catalog, saved: [u8]) -> Bool {
 
   match take (decode(saved) else return false) {
     :change(change) => {
-      if change.position <= catalog.latest or catalog.staleness(change.set) is not none {
-        return false
-      }
-
+      if not catalog.can_replay(change) { return false }
       catalog.store(change)
     }
     :run(run) => catalog.begin(run)
@@ -131,10 +128,7 @@ pub fn restart_brings_back_the_same_sets(take running: Catalog, later: [Entry]) 
 
     match entry {
       :change(change) => {
-        if change.position <= running.latest or running.staleness(change.set) is not none {
-          continue
-        }
-
+        if not running.can_replay(change) { continue }
         running.store(change)
       }
       :run(run) => running.begin(run)

@@ -590,6 +590,24 @@ test "one push may mix both forms, and each kind of SINCE gives its own" {
   })
 }
 
+test "an older standard set, with a space in column 63, is stored and served" {
+  with_relay_in_january(() => {
+    set = Tle {
+      line_1: "1 11801U          80230.29629788  .01431103  00000-0  14311-1      13",
+      line_2: "2 11801  46.7916 230.4354 7318036  47.4722  10.4117  2.28537848    13",
+    }
+
+    expect push_standard([set.with_text(1, 63, "x")]) == "REFUSED 11801 line-1 invalid\n"
+    expect push_standard([set]) == "STORED 11801\n"
+    if each(false, true) { restart(each(Stop.all)) }
+    expect pull_tle("11801") == "{set.lines()}END\n"
+    expect pull("11801")
+      == "1 11801 1980-08-17T07:06:40.136832Z 1 9\n"
+        + "2 11801 46.7916 230.4354 7318036 47.4722 10.4117 2.28537848 1 .01431103 00000-0 14311-1 9\n"
+        + "END\n"
+  })
+}
+
 test "a standard set's element number doesn't wrap after 9999" {
   with_relay_in_january(() => {
     later = set_a.with_epoch("08265.00000000")

@@ -67,6 +67,7 @@ test "any standard set has the same values and elements in the relay's own form"
     .with_number(padded(number, 4, padding))
     .with_text(1, 8, each("U", "C", "S"))
     .with_text(1, 34, in_line_1.join(" "))
+    .with_text(1, 63, each("0", " "))
     .with_text(2, 9, in_line_2.join(" ") + revolution)
   standard = element_set.parse(pushed.line_1, pushed.line_2)
   (line_1, line_2) = convert(standard)

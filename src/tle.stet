@@ -23,7 +23,7 @@ pub spec fn is_marked_standard(line_1: [u8]) -> Bool {
 
 // The format, as README.md gives it.
 pub spec fn is_well_formed(line_1: [u8], line_2: [u8]) -> Bool {
-  has_layout(line_1, "1 ?????x xxxxxxxx ?????????????? ~.99999999 ~99999*9 ~99999*9 9 ????9")
+  has_layout(line_1, "1 ?????x xxxxxxxx ?????????????? ~.99999999 ~99999*9 ~99999*9 # ????9")
     and has_layout(line_2, "2 ????? ##9.9999 ##9.9999 9999999 ##9.9999 ##9.9999 #9.99999999####99")
     and satellite_in(line_1) is some(satellite)
     and satellite >= 1

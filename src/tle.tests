@@ -71,7 +71,6 @@ test invalid_with {
   1, 34, "+.00002182"     => none
   1, 34, "0.00002182"     => :line_1
   1, 45, " 00000 0"       => :line_1
-  1, 63, " "              => :line_1
   2, 9, "051.6416"        => none
   2, 9, " 01.6416"        => none
   2, 9, "0 1.6416"        => :line_2
@@ -98,6 +97,14 @@ test invalid_with {
   2, 53, " 0.00000001"    => none
   2, 53, "10.00000000"    => none
   2, 53, "00.00000000"    => :elements
+}
+
+test "column 63 takes a digit or a space, and nothing else" {
+  for code in 0..128 {
+    character = Char(u8(code))
+    expect invalid_with(1, 63, "{character}")
+      == if character is '0'..='9' | ' ' { none } else { some(Field.line_1) }
+  }
 }
 
 test "the node, the perigee and the anomaly go up to 360" {

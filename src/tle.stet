@@ -103,7 +103,7 @@ spec fn is_angle_up_to(angle: [u8], degrees: Int) -> Bool {
 }
 
 // These are README.md's, with `?` for the fields that a refusal names by themselves.
-const layout_1 = "1 ?????x xxxxxxxx ?????????????? ~.99999999 ~99999*9 ~99999*9 9 ????9"
+const layout_1 = "1 ?????x xxxxxxxx ?????????????? ~.99999999 ~99999*9 ~99999*9 # ????9"
 const layout_2 = "2 ????? ##9.9999 ##9.9999 9999999 ##9.9999 ##9.9999 #9.99999999####99"
 
 pub fn parse(line_1: [u8], line_2: [u8]) -> Heading fails Invalid {

@@ -1,12 +1,10 @@
 # Notes
 
 ## Open questions
-- **Is `UNKNOWN-POINT` right for a station that changes its list?** Read literally, the ticket on lists
-  lets any point be sent with any list. But a station that added a satellite, or stopped sending a
-  list, would then never get the sets that changed before its point, which breaks rule 5. So a point
-  stands for the list that it was given for, as README.md describes. A station that only drops a
-  satellite may be told `UNKNOWN-POINT` too, since 64 characters can tell two lists apart, but can't
-  hold one. Sparing it would mean saving every list that any station ever sends.
+- **Should a connection that stalls partway through a request or a reply give way to a new client?**
+  The ticket only names those that are silent between requests, and a stalled push can't be told from a
+  slow one. So it keeps its place until one of the one-minute limits below closes it, and enough of them
+  can keep a tracker out for that long.
 
 ## Rules that must always hold
 1. A satellite's set is only ever replaced by one with both a later epoch and a higher element
@@ -54,7 +52,7 @@
 - A request's first line may have up to 16 KB. A longer one gets `ERROR line-too-long`, whatever list
   is in it.
 - A connection is closed if a request takes over a minute to arrive, or if its client reads none of a
-  reply for a minute. Until then it keeps its place, however long it has stalled.
+  reply for a minute.
 - A connection that has never sent a byte counts as idle from when it was opened. If the relay is full
   and more than three such are under five seconds old, the newest may get `ERROR busy` to let in a new
   client.

@@ -6,7 +6,10 @@ import server/scenarios {
   checkpoint, kill, move_clock, power_loss, send_sigterm, set_disk_fault, start, wait, write_bytes,
 }
 import ./model { Model, offer, Offers, Orbit, Request, Sent }
-import ./samples { push_request, Sample, sample, set_a, set_b, split_point, Tle, with_check_digit }
+import ./samples {
+  from_to, lines_of, push_request, Sample, sample, set_a, set_b, sets_for, split_point, Tle,
+  with_check_digit,
+}
 
 with scenarios
 
@@ -28,6 +31,18 @@ fn call(connection: Str, request: Str) -> Text {
 
 fn push(sets: [Sample]) -> Text { call("tracker", push_request(sets)) }
 
+// Pushes these in as few requests as it can, and expects each to be stored.
+fn store(sets: [Sample]) {
+  for batch in sets.chunks(1_000) {
+    expect push(batch) == batch.map(set => "STORED {set.satellite}\n").join("")
+  }
+}
+
+// Each is synced before the next is sent.
+fn store_one_by_one(sets: [Sample]) {
+  for set in sets { store([set]) }
+}
+
 fn pull(satellites: Str) -> Text { call("station", "PULL {satellites}\n") }
 
 // The reply, without the point at its end.
@@ -37,8 +52,6 @@ fn since(point: Str) -> Text { split_point(call("station", "SINCE {point}\n")).0
 fn point_after(point: Str) -> Text {
   split_point(call("station", "SINCE {point}\n")).1 else panic("no point was given")
 }
-
-fn lines_of(sets: [Sample]) -> Text { sets.map(set => set.lines()).join("") }
 
 // ## Pushing
 
@@ -203,7 +216,7 @@ test "a station is given the freshest of each set that changed after its point" 
 
 test "changes come 1,000 at a time, and one that's made between two pages isn't missed" {
   with_relay(() => {
-    first_page = List.filled_by(1_000, i => sample(i + 1, 1, 1))
+    first_page = sets_for(from_to(1, 1_000))
     _ = push(first_page)
     expect since("0") == "{lines_of(first_page)}END\n"
 
@@ -247,12 +260,12 @@ test "after a restart the relay has the same sets at the same points, and goes o
 
 test "a point from between two pages lasts, though its set is replaced" {
   with_relay(() => {
-    sets = List.filled_by(1_500, i => sample(i + 1, 1, 1))
-    for some_sets in sets.chunks(1_000) { _ = push(some_sets) }
+    sets = sets_for(from_to(1, 1_500))
+    store(sets)
     second_page = point_after("0")
     restart(:killed)
     updates = [sample(1_000, 2, 2), sample(7, 2, 2)]
-    push_one_by_one(updates)
+    store_one_by_one(updates)
     wait(2h)
     expect scenarios.count_files_containing(sample(7, 1, 1).line_1()) == 0
 
@@ -268,7 +281,7 @@ test "a point lasts through a checkpoint, though every set from its run has been
   with_relay(() => {
     var points = List<Text>()
     for version in 1..=4 {
-      push_one_by_one([sample(5, version, version)])
+      store_one_by_one([sample(5, version, version)])
       points.push(point_after("0"))
       wait(2h, jumps: 4)
       restart(:terminated)
@@ -281,7 +294,7 @@ test "a point lasts through a checkpoint, though every set from its run has been
 test "a held set stays, and comes back at a restart, whatever the clock says" {
   with_relay(() => {
     set = sample(5, 6, 1)
-    push_one_by_one([set])
+    store_one_by_one([set])
     point = point_after("0")
     set_clock("1970-01-02T00:00:00Z")
     if each(false, true) { wait(2h) }
@@ -404,7 +417,7 @@ test "whatever fails during a checkpoint, the same sets are held afterwards" {
 test "sets that are pushed while a checkpoint is being written are kept" {
   with_relay(() => {
     // The log makes a checkpoint five minutes after this, and each of its steps takes a while.
-    originals = List.filled_by(1_000, i => sample(i + 1, 1, 1))
+    originals = sets_for(from_to(1, 1_000))
     _ = push(originals)
     _ = push([sample(1, 2, 2)])
     set_disk_fault(:slow(2s))
@@ -618,12 +631,7 @@ test "a standard set's element number doesn't wrap after 9999" {
 
 // ## Damaged data
 
-const twenty_sets: List<Sample> = List.filled_by(20, i => sample(101 + i, 1, 1))
-
-// Each is synced before the next is sent.
-fn push_one_by_one(sets: [Sample]) {
-  for set in sets { expect push([set]) == "STORED {set.satellite}\n" }
-}
+const twenty_sets: List<Sample> = sets_for(from_to(101, 120))
 
 type Damage = changed_byte | cut_off
 
@@ -648,7 +656,7 @@ fn exit_code_of_a_start() -> Int {
 
 test "after SIGTERM, a changed byte in any set or a log that's cut short gives exit code 4" {
   with_relay(() => {
-    push_one_by_one(twenty_sets)
+    store_one_by_one(twenty_sets)
     send_sigterm()
     damage(twenty_sets[each(0, 10, 19)], each(Damage.all))
     expect exit_code_of_a_start() == 4
@@ -657,7 +665,7 @@ test "after SIGTERM, a changed byte in any set or a log that's cut short gives e
 
 test "after SIGTERM, a log whose two files are both empty gives exit code 4" {
   with_relay(() => {
-    push_one_by_one(twenty_sets)
+    store_one_by_one(twenty_sets)
     if each(false, true) { wait(2h) }  // Then the log is only a checkpoint.
     send_sigterm()
     for path in ["data/sets.0", "data/sets.1"] { scenarios.write_file(path, "") }
@@ -682,7 +690,8 @@ fn expect_refused_after(loss: Loss) {
 test "after a crash just as the first set is acknowledged, a lost log gives exit code 4" {
   with_relay_in_january(() => {
     // The bad request closes the connection, so the scene doesn't wait for more of the reply.
-    expect call("tracker", "PUSH 1\n{nth_set(7, 1)}BYE\n") == "STORED 7\nERROR bad-request\n"
+    expect call("tracker", "{push_request([sample(7, 1, 1)])}BYE\n")
+      == "STORED 7\nERROR bad-request\n"
     if each(false, true) { power_loss() } else { kill() }
     expect_refused_after(each(Loss.all))
 
@@ -753,26 +762,26 @@ test "a relay that crashes before any push starts again, even without its log" {
     }
 
     start([])
-    store_nth([7], 1)
+    store(sets_for([7]))
   })
 }
 
 test "a log that has only lost its end still starts, though that held every set" {
   with_relay_in_january(() => {
-    store_nth([7], 1)
+    store(sets_for([7]))
     kill()
-    cut_before_record_of(nth_set(7, 1).lines()[0])
+    cut_before_record_of(sample(7, 1, 1).line_1())
     start([])
     for how in Stop.all { restart(how) }
     expect pull("7") == "NONE 7\nEND\n"
-    store_nth([7], 1)
+    store(sets_for([7]))
   })
 }
 
 test "whatever fails as it stops and starts, a sound log isn't taken for an emptied one" {
   with_relay(() => {
     sets = twenty_sets[..each(0, 1)]
-    push_one_by_one(sets)
+    store_one_by_one(sets)
     simulate(() => {
       restart(:terminated)
       restart(:killed)
@@ -825,7 +834,7 @@ test "after SIGTERM, whatever befalls the log's files, each start has every set 
 // Soon after a sync, the log notes that it was complete. A kill leaves that note in the file.
 test "after a kill at a quiet time, a changed byte in any set gives exit code 4" {
   with_relay(() => {
-    push_one_by_one(twenty_sets)
+    store_one_by_one(twenty_sets)
     wait(1s)
     kill()
     damage(twenty_sets[each(0, 18, 19)], :changed_byte)
@@ -835,7 +844,7 @@ test "after a kill at a quiet time, a changed byte in any set gives exit code 4"
 
 test "after a power failure, a changed byte before the last sync gives exit code 4" {
   with_relay(() => {
-    push_one_by_one(twenty_sets)
+    store_one_by_one(twenty_sets)
     power_loss()
     damage(twenty_sets[each(0, 18)], :changed_byte)
     expect exit_code_of_a_start() == 4
@@ -844,7 +853,7 @@ test "after a power failure, a changed byte before the last sync gives exit code
 
 test "after a crash, any damage to a checkpoint gives exit code 4" {
   with_relay(() => {
-    push_one_by_one(twenty_sets)
+    store_one_by_one(twenty_sets)
     wait(2h)
     kill()
     damage(twenty_sets[each(0, 19)], each(Damage.all))
@@ -864,7 +873,7 @@ fn expect_start_without(first_lost: Size, how: Damage) {
 
 test "after a kill just as a set is acknowledged, damage to that set passes for a torn write" {
   with_relay(() => {
-    push_one_by_one(twenty_sets[..19])
+    store_one_by_one(twenty_sets[..19])
 
     // The bad request closes the connection, so the scene doesn't wait for more of the reply.
     reply = call("tracker", "{push_request(twenty_sets[19..])}BYE\n")
@@ -876,7 +885,7 @@ test "after a kill just as a set is acknowledged, damage to that set passes for 
 
 test "after a crash, a log that's cut short passes for a torn write" {
   with_relay(() => {
-    push_one_by_one(twenty_sets)
+    store_one_by_one(twenty_sets)
     kill()
     expect_start_without(each(9, 19), :cut_off)
   })
@@ -918,48 +927,46 @@ fn restore(backup: Backup) {
   }
 }
 
-fn first_sets(satellites: [Int]) -> List<Sample> { satellites.map(each => sample(each, 1, 1)) }
-
 test "after a backup is restored, a point from before it works and a later one is unknown" {
   with_relay(() => {
-    push_one_by_one(first_sets([1]))
+    store_one_by_one(sets_for([1]))
     earlier = point_after("0")
     send_sigterm()
     backup = back_up()
     start([])
-    push_one_by_one(first_sets([2, 3]))
+    store_one_by_one(sets_for([2, 3]))
     later = point_after(earlier)
 
     send_sigterm()
     restore(backup)
     start([])
     expect since(later) == "UNKNOWN-POINT\n"
-    push_one_by_one(first_sets([4, 5, 6]))
+    store_one_by_one(sets_for([4, 5, 6]))
     expect since(later) == "UNKNOWN-POINT\n"
     restart(each(Stop.all))
     expect since(later) == "UNKNOWN-POINT\n"
-    expect since(earlier) == "{lines_of(first_sets([4, 5, 6]))}END\n"
-    expect since("0") == "{lines_of(first_sets([1, 4, 5, 6]))}END\n"
+    expect since(earlier) == "{lines_of(sets_for([4, 5, 6]))}END\n"
+    expect since("0") == "{lines_of(sets_for([1, 4, 5, 6]))}END\n"
   })
 }
 
 test "a point is unknown once the log has lost its end, and to a relay with the same sets" {
   with_relay(() => {
-    push_one_by_one(first_sets([1]))
-    _ = push(first_sets([2, 3]))
+    store_one_by_one(sets_for([1]))
+    _ = push(sets_for([2, 3]))
     point = point_after("0")
     kill()
     cut_before_record_of(sample(3, 1, 1).line_1())
     before = checkpoint()
     start([])
     expect not before.was_logged("sets.torn")
-    push_one_by_one(first_sets([4, 5]))
+    store_one_by_one(sets_for([4, 5]))
     expect since(point) == "UNKNOWN-POINT\n"
-    expect since("0") == "{lines_of(first_sets([1, 2, 4, 5]))}END\n"
+    expect since("0") == "{lines_of(sets_for([1, 2, 4, 5]))}END\n"
 
     send_sigterm()
     start(["--listen", "127.0.0.1:8090", "--data", "other"])
-    push_one_by_one(first_sets([1, 2, 3, 4, 5]))
+    store_one_by_one(sets_for([1, 2, 3, 4, 5]))
     expect since(point) == "UNKNOWN-POINT\n"
   })
 }
@@ -1011,7 +1018,7 @@ test "a point is unknown exactly when a change up to it is lost, and otherwise m
       match event {
         :pushed(satellite) => {
           set = sample(satellite, history.size + 1, history.size + 1)
-          push_one_by_one([set])
+          store_one_by_one([set])
           history.push(Stored { event: i, set })
         }
         :restarted(how) => restart(how)
@@ -1061,15 +1068,15 @@ fn start_on(folder: [(Str, [u8])]) {
 test "old data opens with its sets in the same order, and goes on from them" {
   with_relay(() => {
     start_on(three_old_sets)
-    expect since("0") == "{lines_of(first_sets([1, 2, 3]))}END\n"
+    expect since("0") == "{lines_of(sets_for([1, 2, 3]))}END\n"
     point = point_after("0")
     if each(false, true) { restart(:power_cut) }
-    push_one_by_one([sample(2, 2, 2)])
+    store_one_by_one([sample(2, 2, 2)])
     if each(false, true) { wait(2h) }
 
     restart(each(Stop.all))
     expect since(point) == "{sample(2, 2, 2).lines()}END\n"
-    expect since("0") == "{lines_of(first_sets([1, 3]))}{sample(2, 2, 2).lines()}END\n"
+    expect since("0") == "{lines_of(sets_for([1, 3]))}{sample(2, 2, 2).lines()}END\n"
   })
 }
 
@@ -1137,7 +1144,7 @@ test "a number that was once a point is unknown, like any other word, and the co
       expect send("station", "SINCE {word}\n") == "UNKNOWN-POINT\n"
     }
 
-    expect since("000") == "{lines_of(first_sets([1, 2, 3]))}END\n"
+    expect since("000") == "{lines_of(sets_for([1, 2, 3]))}END\n"
   })
 }
 
@@ -1180,7 +1187,7 @@ test "whatever fails at the first start on old data, a point that's given goes o
 
     wait(1m)
     restart(:power_cut)
-    expect since("0") == "{lines_of(first_sets([1, 2, 3]))}END\n"
+    expect since("0") == "{lines_of(sets_for([1, 2, 3]))}END\n"
     if split_point(reply).1 is some(point) { expect since(point) == "END\n" }
   })
 }
@@ -1194,8 +1201,8 @@ const point_after_999 = "819087882429923659-999"
 test "earlier data opens with its points, and NO-TLE counts toward a page" {
   with_relay_in_january(() => {
     start_on(old_999_sets)
-    satellites = List.filled_by(999, i => i + 1)
-    expect since("0") == "{lines_of(first_sets(satellites))}END\n"
+    satellites = from_to(1, 999)
+    expect since("0") == "{lines_of(sets_for(satellites))}END\n"
     expect push_standard([set_a]) + push_standard([set_b]) == "STORED 25544\nSTORED 182345\n"
     expect since_tle(point_after_999).0 == "{set_a.lines()}{set_b.lines()}END\n"
 
@@ -1207,23 +1214,6 @@ test "earlier data opens with its points, and NO-TLE counts toward a page" {
 
 // ## Following a list of satellites
 
-// A satellite's first, second or third set.
-fn nth_set(satellite: Int, n: Int) -> Text {
-  "{with_check_digit("1 {satellite} 2026-01-0{n}T00:00:00Z {n}")}\n"
-    + "{with_check_digit("2 {satellite} x")}\n"
-}
-
-expect nth_set(7, 1) == "1 7 2026-01-01T00:00:00Z 1 3\n2 7 x 9\n"
-
-fn nth_sets(satellites: [Int], n: Int) -> Text { satellites.map(each => nth_set(each, n)).join("") }
-
-fn store_nth(satellites: [Int], n: Int) {
-  for batch in satellites.chunks(1_000) {
-    expect call("tracker", "PUSH {batch.size}\n{nth_sets(batch, n)}")
-      == batch.map(each => "STORED {each}\n").join("")
-  }
-}
-
 // Expects a reply of these lines and END, and returns its point.
 fn expect_end(request: Str, lines: Str) -> Text {
   (page, point) = split_point(call("station", "{request}\n"))
@@ -1231,31 +1221,28 @@ fn expect_end(request: Str, lines: Str) -> Text {
   point else panic("no point was given")
 }
 
-fn from_to(first: Int, last: Int) -> List<Int> { List.filled_by(last - first + 1, i => first + i) }
-
 fn listed(satellites: [Int]) -> Text { satellites.map(each => "{each}").join(" ") }
 
 test "a list gets the changes of just its satellites, oldest first, through restarts" {
   with_relay_in_january(() => {
-    store_nth([9, 5, 7], 1)
-    p = expect_end("SINCE 0 7 9 11", nth_sets([9, 7], 1))
+    store(sets_for([9, 5, 7]))
+    p = expect_end("SINCE 0 7 9 11", lines_of(sets_for([9, 7])))
     _ = expect_end("SINCE {p} 7 9 11", "")
-    _ = expect_end("SINCE 0", nth_sets([9, 5, 7], 1))
+    _ = expect_end("SINCE 0", lines_of(sets_for([9, 5, 7])))
 
-    store_nth([5, 7], 2)
-    store_nth([11], 1)
-    store_nth([7], 3)
-    expect call("tracker", "PUSH 1\n{nth_set(9, 1)}")
-      == "REFUSED 9 epoch,element-number not-advanced\n"
-    changed = nth_set(11, 1) + nth_set(7, 3)
+    store(sets_for([5, 7], 2))
+    store(sets_for([11]))
+    store(sets_for([7], 3))
+    expect push([sample(9, 1, 1)]) == "REFUSED 9 epoch,element-number not-advanced\n"
+    changed = sample(11, 1, 1).lines() + sample(7, 3, 3).lines()
     q = expect_end("SINCE {p} 7 9 11", changed)
 
     for round in 0..3 {
       if round == 1 { restart(:killed) }
       if round == 2 {
-        store_nth([5], 3)  // No checkpoint is due until this run has stored a set.
+        store(sets_for([5], 3))  // No checkpoint is due until this run has stored a set.
         wait(2h)
-        expect scenarios.count_files_containing(nth_set(7, 1).lines()[0]) == 0
+        expect scenarios.count_files_containing(sample(7, 1, 1).line_1()) == 0
         restart(:terminated)
       }
 
@@ -1269,20 +1256,20 @@ test "a list gets the changes of just its satellites, oldest first, through rest
 test "a list's sets come in the form that's asked for, and its point works with either" {
   with_relay_in_january(() => {
     expect push_standard([set_a]) == "STORED 25544\n"
-    store_nth([5, 7], 1)
+    store(sets_for([5, 7]))
     p = expect_end("SINCE-TLE 0 7 25544", "{set_a.lines()}NO-TLE 7\n")
-    _ = expect_end("SINCE 0 7 25544", a_in_own_form + nth_set(7, 1))
-    store_nth([7], 2)
-    _ = expect_end("SINCE {p} 7 25544", nth_set(7, 2))
+    _ = expect_end("SINCE 0 7 25544", a_in_own_form + sample(7, 1, 1).lines())
+    store(sets_for([7], 2))
+    _ = expect_end("SINCE {p} 7 25544", sample(7, 2, 2).lines())
   })
 }
 
 test "a list may name 1,000 satellites and no more, and never gets MORE" {
   with_relay_in_january(() => {
-    store_nth(from_to(1, 2_500), 1)
-    _ = expect_end("SINCE 0 2500 1", nth_sets([1, 2_500], 1))
+    store(sets_for(from_to(1, 2_500)))
+    _ = expect_end("SINCE 0 2500 1", lines_of(sets_for([1, 2_500])))
     thousand = from_to(1_001, 2_000)
-    _ = expect_end("SINCE 0 {listed(thousand)}", nth_sets(thousand, 1))
+    _ = expect_end("SINCE 0 {listed(thousand)}", lines_of(sets_for(thousand)))
     for request in ["SINCE 0", "SINCE-TLE 0", "SINCE nonsense"] {
       for too_many in [listed(from_to(1_001, 2_001)), " 5".repeat(1_001)] {
         expect call("station", "{request} {too_many}\n") == "ERROR bad-request\n"
@@ -1298,8 +1285,8 @@ test "a list may name 1,000 satellites and no more, and never gets MORE" {
 test "a listed satellite comes once its first set is stored" {
   with_relay_in_january(() => {
     p = expect_end("SINCE 0 7", "")
-    store_nth([5, 7], 1)
-    _ = expect_end("SINCE {p} 7", nth_set(7, 1))
+    store(sets_for([5, 7]))
+    _ = expect_end("SINCE {p} 7", sample(7, 1, 1).lines())
     expect since("nonsense 7") == "UNKNOWN-POINT\n"
   })
 }
@@ -1308,7 +1295,7 @@ test "a point from before there were lists works with one, and still works witho
   with_relay_in_january(() => {
     start_on(old_999_sets)
     (five, seven) = (sample(5, 2, 2), sample(7, 2, 2))
-    push_one_by_one([five, seven])
+    store_one_by_one([five, seven])
     _ = expect_end("SINCE {point_after_999} 7 9", seven.lines())
     _ = expect_end("SINCE {point_after_999}", lines_of([five, seven]))
   })
@@ -1316,48 +1303,48 @@ test "a point from before there were lists works with one, and still works witho
 
 test "a station that adds a satellite, or stops sending a list, is told to start again" {
   with_relay_in_january(() => {
-    store_nth([5, 7, 9], 1)
-    p = expect_end("SINCE 0 7 9", nth_sets([7, 9], 1))
+    store(sets_for([5, 7, 9]))
+    p = expect_end("SINCE 0 7 9", lines_of(sets_for([7, 9])))
     if each(false, true) { restart(:killed) }
     for request in ["SINCE {p} 5 7 9", "SINCE {p} 5 7", "SINCE-TLE {p} 5", "SINCE {p}"] {
       expect send("other", "{request}\n") == "UNKNOWN-POINT\n"
     }
 
-    _ = expect_end("SINCE 0 5 7 9", nth_sets([5, 7, 9], 1))
+    _ = expect_end("SINCE 0 5 7 9", lines_of(sets_for([5, 7, 9])))
     _ = expect_end("SINCE {p} 9 7", "")
   })
 }
 
 test "another list's point works once all that's asked for has changed, and not before" {
   with_relay_in_january(() => {
-    store_nth([5, 7], 1)
-    p = expect_end("SINCE 0 5 7", nth_sets([5, 7], 1))
+    store(sets_for([5, 7]))
+    p = expect_end("SINCE 0 5 7", lines_of(sets_for([5, 7])))
     _ = expect_end("SINCE {p} 11", "")
     expect since("{p} 7") == "UNKNOWN-POINT\n"
 
-    store_nth([7], 2)
-    q = expect_end("SINCE {p} 7 11", nth_set(7, 2))
+    store(sets_for([7], 2))
+    q = expect_end("SINCE {p} 7 11", sample(7, 2, 2).lines())
     _ = expect_end("SINCE {q} 7 11", "")
     expect since(p) == "UNKNOWN-POINT\n"
 
-    store_nth([5], 2)
-    r = expect_end("SINCE {p}", nth_sets([7, 5], 2))
+    store(sets_for([5], 2))
+    r = expect_end("SINCE {p}", lines_of(sets_for([7, 5], 2)))
     _ = expect_end("SINCE {r} 5", "")
   })
 }
 
 test "a point from between two pages works with a list" {
   with_relay_in_january(() => {
-    store_nth(from_to(1, 1_001), 1)
-    _ = expect_end("SINCE {point_after("0")} 1000 1001", nth_set(1_001, 1))
+    store(sets_for(from_to(1, 1_001)))
+    _ = expect_end("SINCE {point_after("0")} 1000 1001", sample(1_001, 1, 1).lines())
   })
 }
 
 test "asking with a list saves nothing, and changes no other station's replies" {
   with_relay_in_january(() => {
-    store_nth([5, 7], 1)
+    store(sets_for([5, 7]))
     p = point_after("0 5")
-    store_nth([7], 2)
+    store(sets_for([7], 2))
     others = ["SINCE 0\n", "SINCE {p} 5\n", "SINCE {p}\n", "SINCE-TLE 0 7\n", "PULL 5 7 9\n"]
     replies = others.map(request => call("other", request))
     files = back_up()
@@ -1377,14 +1364,14 @@ fn expect_more(request: Str, lines: Str) -> Text {
   point else panic("no point was given")
 }
 
-// Follows SINCE until END, expects these satellites' nth sets in full pages, and returns the point.
-fn expect_pages(first_point: Str, satellites: [Int], n: Int) -> Text {
+// Follows SINCE until END, expects these sets in full pages, and returns the point.
+fn expect_pages(first_point: Str, sets: [Sample]) -> Text {
   var point: Text = first_point
-  for page in satellites.chunks(1_000) {
-    point = if page.last() == satellites.last() {
-      expect_end("SINCE {point}", nth_sets(page, n))
+  for page in sets.chunks(1_000) {
+    point = if page.last() == sets.last() {
+      expect_end("SINCE {point}", lines_of(page))
     } else {
-      expect_more("SINCE {point}", nth_sets(page, n))
+      expect_more("SINCE {point}", lines_of(page))
     }
   }
 
@@ -1406,26 +1393,26 @@ fn stop_and_restore(backup: Backup) {
 
 test "a MORE point is unknown once a set that was due on a later page is lost" {
   with_relay_in_january(() => {
-    store_nth(from_to(1, 1_001), 1)
+    store(sets_for(from_to(1, 1_001)))
     backup = if each(true, false) { some(stop_and_back_up()) } else { none }
-    store_nth([1], 2)
-    p = expect_more("SINCE 0", nth_sets(from_to(2, 1_001), 1))
+    store(sets_for([1], 2))
+    p = expect_more("SINCE 0", lines_of(sets_for(from_to(2, 1_001))))
     if backup is some(files) {
       stop_and_restore(files)
     } else {
       kill()
-      cut_before_record_of(nth_set(1, 2).lines()[0])
+      cut_before_record_of(sample(1, 2, 2).line_1())
       start([])
     }
 
     for round in 0..3 {
-      if round == 1 { store_nth([2_001, 2_002], 1) }
+      if round == 1 { store(sets_for([2_001, 2_002])) }
       if round == 2 { restart(:terminated) }
       for request in ["SINCE {p}", "SINCE-TLE {p}", "SINCE {p} 1"] {
         expect call("station", "{request}\n") == "UNKNOWN-POINT\n"
       }
 
-      _ = expect_more("SINCE 0", nth_sets(from_to(1, 1_000), 1))
+      _ = expect_more("SINCE 0", lines_of(sets_for(from_to(1, 1_000))))
     }
   })
 }
@@ -1433,44 +1420,44 @@ test "a MORE point is unknown once a set that was due on a later page is lost" {
 test "a restore between two pages doesn't leave a station with stale orbits" {
   with_relay_in_january(() => {
     all = from_to(1, 3_000)
-    store_nth(all, 1)
-    a = expect_pages("0", all, 1)
-    store_nth(all, 2)
+    store(sets_for(all))
+    a = expect_pages("0", sets_for(all))
+    store(sets_for(all, 2))
     backup = stop_and_back_up()
-    store_nth(from_to(1, 500), 3)
-    b = expect_more("SINCE {a}", nth_sets(from_to(501, 1_500), 2))
+    store(sets_for(from_to(1, 500), 3))
+    b = expect_more("SINCE {a}", lines_of(sets_for(from_to(501, 1_500), 2)))
 
     stop_and_restore(backup)
     expect since(b) == "UNKNOWN-POINT\n"
-    _ = expect_pages(a, all, 2)
+    _ = expect_pages(a, sets_for(all, 2))
   })
 }
 
 test "a MORE point lasts if only sets that were stored after it was given are lost" {
   with_relay_in_january(() => {
     // Earlier builds ended the first page with this same word, whatever was left.
-    store_nth(from_to(1, 1_000), 1)
+    store(sets_for(from_to(1, 1_000)))
     earlier_c = point_after("0")
-    store_nth(from_to(1_001, 1_500), 1)
-    c = each(expect_more("SINCE 0", nth_sets(from_to(1, 1_000), 1)), earlier_c)
+    store(sets_for(from_to(1_001, 1_500)))
+    c = each(expect_more("SINCE 0", lines_of(sets_for(from_to(1, 1_000)))), earlier_c)
     backup = stop_and_back_up()
-    store_nth([7], 2)
+    store(sets_for([7], 2))
 
-    rest = nth_sets(from_to(1_001, 1_500), 1)
+    rest = lines_of(sets_for(from_to(1_001, 1_500)))
     for round in 0..3 {
       if round == 1 {
         wait(2h, jumps: 4)
-        expect scenarios.count_files_containing(nth_set(7, 1).lines()[0]) == 0
+        expect scenarios.count_files_containing(sample(7, 1, 1).line_1()) == 0
         restart(:terminated)
       }
 
       if round == 2 { restart(:killed) }
-      _ = expect_end("SINCE {c}", rest + nth_set(7, 2))
+      _ = expect_end("SINCE {c}", rest + sample(7, 2, 2).lines())
     }
 
     stop_and_restore(backup)
     _ = expect_end("SINCE {c}", rest)
-    _ = expect_end("SINCE {c} 7 1500", nth_set(1_500, 1))
+    _ = expect_end("SINCE {c} 7 1500", sample(1_500, 1, 1).lines())
   })
 }
 
@@ -1540,7 +1527,7 @@ test "however a station changes its list, it ends up with the freshest set of ea
   with_relay(() => {
     var point: Text = "0", received = ""
     for i, (pushed, list) in rounds.first_items(20) {
-      if pushed is some(satellite) { push_one_by_one([sample(satellite, i + 1, i + 1)]) }
+      if pushed is some(satellite) { store_one_by_one([sample(satellite, i + 1, i + 1)]) }
       named: Str = list?.spelling else ""
       if since("{point} {named}") == "UNKNOWN-POINT\n" { point = "0" }
       received += since("{point} {named}")

@@ -19,9 +19,20 @@ pub fn Sample.line_2(self) -> Text { with_check_digit("2 {@satellite} 51.64 -0.{
 
 pub fn Sample.lines(self) -> Text { "{@line_1()}\n{@line_2()}\n" }
 
-pub fn push_request(sets: [Sample]) -> Text {
-  "PUSH {sets.size}\n{sets.map(set => set.lines()).join("")}"
+expect sample(7, 1, 1).lines() == "1 7 2027-01-01T00:00:00Z 1 4\n2 7 51.64 -0.1 1 8\n"
+
+// A set for each of these satellites. A higher version advances both the epoch and the number.
+pub fn sets_for(satellites: [Int], version: Int = 1) -> List<Sample> {
+  satellites.map(each => sample(each, version, version))
 }
+
+pub fn from_to(first: Int, last: Int) -> List<Int> {
+  List.filled_by(last - first + 1, i => first + i)
+}
+
+pub fn lines_of(sets: [Sample]) -> Text { sets.map(set => set.lines()).join("") }
+
+pub fn push_request(sets: [Sample]) -> Text { "PUSH {sets.size}\n{lines_of(sets)}" }
 
 // A standard set.
 pub data Tle { line_1: Text, line_2: Text }

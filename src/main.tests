@@ -43,14 +43,25 @@ fn store_one_by_one(sets: [Sample]) {
   for set in sets { store([set]) }
 }
 
-fn pull(satellites: Str) -> Text { call("station", "PULL {satellites}\n") }
+// The form that a station asks for its sets in, and what that adds to the request's name.
+table Form | suffix: Str {
+  own      | ""
+  tle      | "-TLE"
+}
 
-// The reply, without the point at its end.
-fn since(point: Str) -> Text { split_point(call("station", "SINCE {point}\n")).0 }
+fn pull(satellites: Str, form: Form = :own) -> Text {
+  call("station", "PULL{form.suffix} {satellites}\n")
+}
 
-// The point that a station is given in return for this one.
-fn point_after(point: Str) -> Text {
-  split_point(call("station", "SINCE {point}\n")).1 else panic("no point was given")
+// A reply to SINCE. Its text leaves out the point that was given, which no test can foresee.
+data Answer { text: Text, given: Text? }
+
+fn Answer.point(self) -> Text { copy @given else panic("no point was given") }
+
+fn since(point_and_list: Str, form: Form = :own) -> Answer {
+  (text, given) = split_point(call("station", "SINCE{form.suffix} {point_and_list}\n"))
+  expect (given is not none) == (text.ends_with("END\n") or text.ends_with("MORE\n"))
+  Answer { text, given }
 }
 
 // ## Pushing
@@ -187,8 +198,8 @@ test "a pull may name 1,000 satellites, and no more" {
   with_relay(() => {
     expect pull(" 999999999".repeat(1_000)) == "NONE 999999999\n".repeat(1_000) + "END\n"
     expect pull(" 5".repeat(1_001)) == "ERROR bad-request\n"
-    expect pull_tle(" 999999999".repeat(1_000)) == "NONE 999999999\n".repeat(1_000) + "END\n"
-    expect pull_tle(" 5".repeat(1_001)) == "ERROR bad-request\n"
+    expect pull(" 999999999".repeat(1_000), :tle) == "NONE 999999999\n".repeat(1_000) + "END\n"
+    expect pull(" 5".repeat(1_001), :tle) == "ERROR bad-request\n"
   })
 }
 
@@ -196,21 +207,21 @@ test "a pull may name 1,000 satellites, and no more" {
 
 test "a station is given the freshest of each set that changed after its point" {
   with_relay(() => {
-    expect since("0") == "END\n"
-    at_first = point_after("0")
+    expect since("0").text == "END\n"
+    at_first = since("0").point()
     (older, other, newer) = (sample(5, 1, 1), sample(6, 1, 1), sample(5, 2, 2))
     _ = push([older, other])
-    expect since("0") == "{lines_of([older, other])}END\n"
-    after_two = point_after("0")
+    expect since("0").text == "{lines_of([older, other])}END\n"
+    after_two = since("0").point()
 
     _ = push([other, newer])  // A refused set isn't a change.
-    expect since("0") == "{lines_of([other, newer])}END\n"
-    expect since(at_first) == since("0")
-    expect since(after_two) == "{newer.lines()}END\n"
-    after_three = point_after(after_two)
-    expect since(after_three) == "END\n"
-    expect since("4") == "UNKNOWN-POINT\n"
-    expect point_after(after_three) == after_three
+    expect since("0").text == "{lines_of([other, newer])}END\n"
+    expect since(at_first).text == since("0").text
+    expect since(after_two).text == "{newer.lines()}END\n"
+    after_three = since(after_two).point()
+    expect since(after_three).text == "END\n"
+    expect since("4").text == "UNKNOWN-POINT\n"
+    expect since(after_three).point() == after_three
   })
 }
 
@@ -218,13 +229,13 @@ test "changes come 1,000 at a time, and one that's made between two pages isn't 
   with_relay(() => {
     first_page = sets_for(from_to(1, 1_000))
     _ = push(first_page)
-    expect since("0") == "{lines_of(first_page)}END\n"
+    expect since("0").text == "{lines_of(first_page)}END\n"
 
     _ = push([sample(2_000, 1, 1)])
-    expect since("0") == "{lines_of(first_page)}MORE\n"
-    second_page = point_after("0")
+    expect since("0").text == "{lines_of(first_page)}MORE\n"
+    second_page = since("0").point()
     _ = push([sample(1, 2, 2)])
-    expect since(second_page) == "{lines_of([sample(2_000, 1, 1), sample(1, 2, 2)])}END\n"
+    expect since(second_page).text == "{lines_of([sample(2_000, 1, 1), sample(1, 2, 2)])}END\n"
   })
 }
 
@@ -246,15 +257,15 @@ test "after a restart the relay has the same sets at the same points, and goes o
   with_relay(() => {
     (other, newer, newest) = (sample(6, 1, 1), sample(5, 2, 2), sample(5, 3, 3))
     _ = push([sample(5, 1, 1), other])
-    after_two = point_after("0")
+    after_two = since("0").point()
     _ = push([newer, sample(6, 1, 9)])
-    after_three = point_after("0")
+    after_three = since("0").point()
     restart(each(Stop.all))
-    expect point_after("0") == after_three
-    expect since("0") == "{lines_of([other, newer])}END\n"
-    expect since(after_two) == "{newer.lines()}END\n"
+    expect since("0").point() == after_three
+    expect since("0").text == "{lines_of([other, newer])}END\n"
+    expect since(after_two).text == "{newer.lines()}END\n"
     expect push([sample(5, 2, 3), newest]) == "REFUSED 5 epoch not-advanced\nSTORED 5\n"
-    expect since(after_three) == "{newest.lines()}END\n"
+    expect since(after_three).text == "{newest.lines()}END\n"
   })
 }
 
@@ -262,7 +273,7 @@ test "a point from between two pages lasts, though its set is replaced" {
   with_relay(() => {
     sets = sets_for(from_to(1, 1_500))
     store(sets)
-    second_page = point_after("0")
+    second_page = since("0").point()
     restart(:killed)
     updates = [sample(1_000, 2, 2), sample(7, 2, 2)]
     store_one_by_one(updates)
@@ -270,10 +281,10 @@ test "a point from between two pages lasts, though its set is replaced" {
     expect scenarios.count_files_containing(sample(7, 1, 1).line_1()) == 0
 
     restart(:terminated)
-    expect since(second_page) == "{lines_of(sets[1_000..])}{lines_of(updates)}END\n"
-    last_page = point_after(second_page)
+    expect since(second_page).text == "{lines_of(sets[1_000..])}{lines_of(updates)}END\n"
+    last_page = since(second_page).point()
     restart(:killed)
-    expect since(last_page) == "END\n"
+    expect since(last_page).text == "END\n"
   })
 }
 
@@ -282,12 +293,12 @@ test "a point lasts through a checkpoint, though every set from its run has been
     var points = List<Text>()
     for version in 1..=4 {
       store_one_by_one([sample(5, version, version)])
-      points.push(point_after("0"))
+      points.push(since("0").point())
       wait(2h, jumps: 4)
       restart(:terminated)
     }
 
-    for point in points[..3] { expect since(point) == "{sample(5, 4, 4).lines()}END\n" }
+    for point in points[..3] { expect since(point).text == "{sample(5, 4, 4).lines()}END\n" }
   })
 }
 
@@ -295,12 +306,12 @@ test "a held set stays, and comes back at a restart, whatever the clock says" {
   with_relay(() => {
     set = sample(5, 6, 1)
     store_one_by_one([set])
-    point = point_after("0")
+    point = since("0").point()
     set_clock("1970-01-02T00:00:00Z")
     if each(false, true) { wait(2h) }
     restart(each(Stop.all))
     expect pull("5") == "{set.lines()}END\n"
-    expect since(point) == "END\n"
+    expect since(point).text == "END\n"
     expect push([sample(5, 7, 2)]) == "REFUSED 5 epoch too-far-ahead\n"
   })
 }
@@ -310,7 +321,7 @@ test "a checkpoint drops the replaced sets from the disk, and keeps the rest" {
     (older, other, newer, later) =
       (sample(5, 1, 1), sample(6, 1, 1), sample(5, 2, 2), sample(7, 1, 1))
     _ = push([older, other])
-    after_two = point_after("0")
+    after_two = since("0").point()
     _ = push([newer])
     expect scenarios.count_files_containing(older.line_1()) == 1
     wait(2h)
@@ -318,8 +329,8 @@ test "a checkpoint drops the replaced sets from the disk, and keeps the rest" {
 
     _ = push([later])
     restart(each(Stop.all))
-    expect since("0") == "{lines_of([other, newer, later])}END\n"
-    expect since(after_two) == "{lines_of([newer, later])}END\n"
+    expect since("0").text == "{lines_of([other, newer, later])}END\n"
+    expect since(after_two).text == "{lines_of([newer, later])}END\n"
   })
 }
 
@@ -330,7 +341,7 @@ test "a full disk refuses pushes, and stations are still served" {
     before = checkpoint()
     set_disk_fault(:full)
     expect push([newer]) == "REFUSED 5 storage unavailable\n"
-    expect since("0") == "{older.lines()}END\n"
+    expect since("0").text == "{older.lines()}END\n"
     expect before.was_logged("can't save a set")
 
     set_disk_fault(:ok)
@@ -385,19 +396,19 @@ test "whatever fails, a set that was acknowledged or served is kept, and a refus
   with_relay(() => {
     (older, newer) = (sample(5, 1, 1), sample(5, 2, 2))
     expect push([older]) == "STORED 5\n"
-    point = point_after("0")
-    (reply, seen) = simulate(() => tasks.all(() => push([newer]), () => since(point)))
+    point = since("0").point()
+    (reply, seen) = simulate(() => tasks.all(() => push([newer]), () => since(point).text))
 
     wait(1m)
-    held = since("0")
+    held = since("0").text
     is_kept = held == "{newer.lines()}END\n"
-    expect since(point) == if is_kept { held } else { "END\n" }
+    expect since(point).text == if is_kept { held } else { "END\n" }
     expect is_kept or held == "{older.lines()}END\n"
     if reply.starts_with("STORED") or seen.contains(newer.line_1()) { expect is_kept }
     if reply.starts_with("REFUSED") { expect not is_kept }
 
     restart(:power_cut)
-    expect since("0") == held
+    expect since("0").text == held
   })
 }
 
@@ -405,12 +416,12 @@ test "whatever fails during a checkpoint, the same sets are held afterwards" {
   with_relay(() => {
     (other, newer) = (sample(6, 1, 1), sample(5, 2, 2))
     _ = push([sample(5, 1, 1), other, newer])
-    point = point_after("0")
+    point = since("0").point()
     simulate(() => wait(2h, jumps: 4))
 
     restart(:power_cut)
-    expect since(point) == "END\n"
-    expect since("0") == "{lines_of([other, newer])}END\n"
+    expect since(point).text == "END\n"
+    expect since("0").text == "{lines_of([other, newer])}END\n"
   })
 }
 
@@ -430,7 +441,7 @@ test "sets that are pushed while a checkpoint is being written are kept" {
 
     set_disk_fault(:ok)
     restart(each(Stop.all))
-    expect since("0") == "{lines_of(originals[updates.size..] + updates)}END\n"
+    expect since("0").text == "{lines_of(originals[updates.size..] + updates)}END\n"
   })
 }
 
@@ -447,14 +458,6 @@ fn push_standard(sets: [Tle]) -> Text {
   call("tracker", "PUSH {sets.size}\n{sets.map(set => set.lines()).join("")}")
 }
 
-fn pull_tle(satellites: Str) -> Text { call("station", "PULL-TLE {satellites}\n") }
-
-// The reply without the point at its end, and that point.
-fn since_tle(point: Str) -> (Text, Text) {
-  (page, next) = split_point(call("station", "SINCE-TLE {point}\n"))
-  (page, next else panic("no point was given"))
-}
-
 const a_in_own_form = "1 25544 2008-09-20T12:25:40.104192Z 292 8\n"
   + "2 25544 51.6416 247.4627 0006703 130.5360 325.0288 15.72125391 56353 -.00002182 00000-0 -11606-4 2\n"
 
@@ -462,10 +465,10 @@ const b_in_own_form = "1 182345 2026-12-31T23:59:59.999136Z 7 0\n"
   + "2 182345 0.0412 75.1000 0001500 9.0000 360.0000 1.00270000 12 .00000000 00000+0 00000+0 2\n"
 
 fn expect_a_is_served() {
-  expect pull_tle("25544 43013") == "{set_a.lines()}NONE 43013\nEND\n"
-  expect since_tle("0").0 == "{set_a.lines()}END\n"
+  expect pull("25544 43013", :tle) == "{set_a.lines()}NONE 43013\nEND\n"
+  expect since("0", :tle).text == "{set_a.lines()}END\n"
   expect pull("25544") == "{a_in_own_form}END\n"
-  expect since("0") == "{a_in_own_form}END\n"
+  expect since("0").text == "{a_in_own_form}END\n"
 }
 
 test "a standard set is stored, is the same set in either form, and lasts through restarts" {
@@ -488,7 +491,7 @@ test "a standard set is stored, is the same set in either form, and lasts throug
 test "a standard set's satellite may have a letter, or leading zeros or spaces" {
   with_relay_in_january(() => {
     expect push_standard([set_b]) == "STORED 182345\n"
-    expect pull_tle("182345") == "{set_b.lines()}END\n"
+    expect pull("182345", :tle) == "{set_b.lines()}END\n"
     expect pull("182345") == "{b_in_own_form}END\n"
 
     expect push_standard([set_a.with_satellite("Z9999")]) == "STORED 339999\n"
@@ -546,7 +549,7 @@ test "a faulty standard set is refused and logged, with its satellite and the fi
     })
 
     expect pull("25544") == "NONE 25544\nEND\n"
-    expect pull_tle("25544") == "NONE 25544\nEND\n"
+    expect pull("25544", :tle) == "NONE 25544\nEND\n"
     expect push_standard([set_a.with_text(2, 9, "180.0000")]) == "STORED 25544\n"
   })
 }
@@ -573,9 +576,9 @@ test "a set in either form replaces one in the other, and the older one is never
       == "REFUSED 25544 epoch not-advanced\n"
     expect call("tracker", "PUSH 1\n1 25544 2008-09-20T12:25:40.104193Z 293 0\n{line_2}")
       == "STORED 25544\n"
-    expect pull_tle("25544") == "NO-TLE 25544\nEND\n"
+    expect pull("25544", :tle) == "NO-TLE 25544\nEND\n"
     restart(each(Stop.all))
-    expect pull_tle("25544") == "NO-TLE 25544\nEND\n"
+    expect pull("25544", :tle) == "NO-TLE 25544\nEND\n"
 
     expect push_standard([set_a.with_epoch("08264.51782529")])
       == "REFUSED 25544 element-number not-advanced\n"
@@ -585,7 +588,7 @@ test "a set in either form replaces one in the other, and the older one is never
     }
 
     expect push_standard([newer]) == "STORED 25544\n"
-    expect pull_tle("25544") == "{newer.lines()}END\n"
+    expect pull("25544", :tle) == "{newer.lines()}END\n"
     expect pull("25544").lines()[0] == "1 25544 2008-09-20T12:25:40.105056Z 294 0"
   })
 }
@@ -595,11 +598,12 @@ test "one push may mix both forms, and each kind of SINCE gives its own" {
     other = "1 7 2026-01-01T00:00:00Z 1 3\n2 7 x 9\n"
     expect call("tracker", "PUSH 3\n{set_a.lines()}{other}{set_b.lines()}")
       == "STORED 25544\nSTORED 7\nSTORED 182345\n"
-    (page, point) = since_tle("0")
-    expect page == "{set_a.lines()}NO-TLE 7\n{set_b.lines()}END\n"
-    expect since("0") == "{a_in_own_form}{other}{b_in_own_form}END\n"
-    expect since(point) == "END\n" and point_after(point) == point
-    expect call("station", "SINCE-TLE nonsense\n") == "UNKNOWN-POINT\n"
+    standard = since("0", :tle)
+    point = standard.point()
+    expect standard.text == "{set_a.lines()}NO-TLE 7\n{set_b.lines()}END\n"
+    expect since("0").text == "{a_in_own_form}{other}{b_in_own_form}END\n"
+    expect since(point).text == "END\n" and since(point).point() == point
+    expect since("nonsense", :tle).text == "UNKNOWN-POINT\n"
   })
 }
 
@@ -613,7 +617,7 @@ test "an older standard set, with a space in column 63, is stored and served" {
     expect push_standard([set.with_text(1, 63, "x")]) == "REFUSED 11801 line-1 invalid\n"
     expect push_standard([set]) == "STORED 11801\n"
     if each(false, true) { restart(each(Stop.all)) }
-    expect pull_tle("11801") == "{set.lines()}END\n"
+    expect pull("11801", :tle) == "{set.lines()}END\n"
     expect pull("11801")
       == "1 11801 1980-08-17T07:06:40.136832Z 1 9\n"
         + "2 11801 46.7916 230.4354 7318036 47.4722 10.4117 2.28537848 1 .01431103 00000-0 14311-1 9\n"
@@ -788,7 +792,7 @@ test "whatever fails as it stops and starts, a sound log isn't taken for an empt
     })
 
     restart(:power_cut)
-    expect since("0") == "{lines_of(sets)}END\n"
+    expect since("0").text == "{lines_of(sets)}END\n"
   })
 }
 
@@ -824,7 +828,7 @@ test "after SIGTERM, whatever befalls the log's files, each start has every set 
       if before.exit_codes() == [4] {
         expect fates != (:kept, :kept)
       } else {
-        expect since("0") == "{lines_of(twenty_sets)}END\n"
+        expect since("0").text == "{lines_of(twenty_sets)}END\n"
         send_sigterm()
       }
     }
@@ -867,7 +871,7 @@ fn expect_start_without(first_lost: Size, how: Damage) {
   damage(twenty_sets[first_lost], how)
   before = checkpoint()
   start([])
-  expect since("0") == "{lines_of(twenty_sets[..first_lost])}END\n"
+  expect since("0").text == "{lines_of(twenty_sets[..first_lost])}END\n"
   expect before.was_logged("sets.torn")
 }
 
@@ -894,12 +898,12 @@ test "after a crash, a log that's cut short passes for a torn write" {
 test "after a power failure, damage can lose most of the last push, and its point with it" {
   with_relay(() => {
     _ = push(twenty_sets)
-    point = point_after("0")
+    point = since("0").point()
     power_loss()
     expect_start_without(3, :changed_byte)
-    expect since(point) == "UNKNOWN-POINT\n"
+    expect since(point).text == "UNKNOWN-POINT\n"
     _ = push(twenty_sets)
-    expect since(point) == "UNKNOWN-POINT\n"
+    expect since(point).text == "UNKNOWN-POINT\n"
   })
 }
 
@@ -930,23 +934,23 @@ fn restore(backup: Backup) {
 test "after a backup is restored, a point from before it works and a later one is unknown" {
   with_relay(() => {
     store_one_by_one(sets_for([1]))
-    earlier = point_after("0")
+    earlier = since("0").point()
     send_sigterm()
     backup = back_up()
     start([])
     store_one_by_one(sets_for([2, 3]))
-    later = point_after(earlier)
+    later = since(earlier).point()
 
     send_sigterm()
     restore(backup)
     start([])
-    expect since(later) == "UNKNOWN-POINT\n"
+    expect since(later).text == "UNKNOWN-POINT\n"
     store_one_by_one(sets_for([4, 5, 6]))
-    expect since(later) == "UNKNOWN-POINT\n"
+    expect since(later).text == "UNKNOWN-POINT\n"
     restart(each(Stop.all))
-    expect since(later) == "UNKNOWN-POINT\n"
-    expect since(earlier) == "{lines_of(sets_for([4, 5, 6]))}END\n"
-    expect since("0") == "{lines_of(sets_for([1, 4, 5, 6]))}END\n"
+    expect since(later).text == "UNKNOWN-POINT\n"
+    expect since(earlier).text == "{lines_of(sets_for([4, 5, 6]))}END\n"
+    expect since("0").text == "{lines_of(sets_for([1, 4, 5, 6]))}END\n"
   })
 }
 
@@ -954,20 +958,20 @@ test "a point is unknown once the log has lost its end, and to a relay with the 
   with_relay(() => {
     store_one_by_one(sets_for([1]))
     _ = push(sets_for([2, 3]))
-    point = point_after("0")
+    point = since("0").point()
     kill()
     cut_before_record_of(sample(3, 1, 1).line_1())
     before = checkpoint()
     start([])
     expect not before.was_logged("sets.torn")
     store_one_by_one(sets_for([4, 5]))
-    expect since(point) == "UNKNOWN-POINT\n"
-    expect since("0") == "{lines_of(sets_for([1, 2, 4, 5]))}END\n"
+    expect since(point).text == "UNKNOWN-POINT\n"
+    expect since("0").text == "{lines_of(sets_for([1, 2, 4, 5]))}END\n"
 
     send_sigterm()
     start(["--listen", "127.0.0.1:8090", "--data", "other"])
     store_one_by_one(sets_for([1, 2, 3, 4, 5]))
-    expect since(point) == "UNKNOWN-POINT\n"
+    expect since(point).text == "UNKNOWN-POINT\n"
   })
 }
 
@@ -1038,11 +1042,14 @@ test "a point is unknown exactly when a change up to it is lost, and otherwise m
         }
       }
 
-      stations.push_unique((point_after("0"), history))
-      for (point, seen) in stations { expect since(point) == due_to_station(seen, history, [1, 2]) }
-      followers_of_2.push_unique((point_after("0 2"), history))
+      stations.push_unique((since("0").point(), history))
+      for (point, seen) in stations {
+        expect since(point).text == due_to_station(seen, history, [1, 2])
+      }
+
+      followers_of_2.push_unique((since("0 2").point(), history))
       for (point, seen) in followers_of_2 {
-        expect since("{point} 2") == due_to_station(seen, history, [2])
+        expect since("{point} 2").text == due_to_station(seen, history, [2])
       }
     }
   })
@@ -1068,15 +1075,15 @@ fn start_on(folder: [(Str, [u8])]) {
 test "old data opens with its sets in the same order, and goes on from them" {
   with_relay(() => {
     start_on(three_old_sets)
-    expect since("0") == "{lines_of(sets_for([1, 2, 3]))}END\n"
-    point = point_after("0")
+    expect since("0").text == "{lines_of(sets_for([1, 2, 3]))}END\n"
+    point = since("0").point()
     if each(false, true) { restart(:power_cut) }
     store_one_by_one([sample(2, 2, 2)])
     if each(false, true) { wait(2h) }
 
     restart(each(Stop.all))
-    expect since(point) == "{sample(2, 2, 2).lines()}END\n"
-    expect since("0") == "{lines_of(sets_for([1, 3]))}{sample(2, 2, 2).lines()}END\n"
+    expect since(point).text == "{sample(2, 2, 2).lines()}END\n"
+    expect since("0").text == "{lines_of(sets_for([1, 3]))}{sample(2, 2, 2).lines()}END\n"
   })
 }
 
@@ -1109,7 +1116,7 @@ test "old data opens with a set from a leap second that replaced one from the ne
         restart(:terminated)
       }
 
-      expect pull("7 8") == "{leap_and_other}END\n" and since("0") == "{leap_and_other}END\n"
+      expect pull("7 8") == "{leap_and_other}END\n" and since("0").text == "{leap_and_other}END\n"
     }
 
     expect call("tracker", "PUSH 1\n1 7 2016-12-31T23:59:60.4Z 3 8\n2 7 x 9\n")
@@ -1144,16 +1151,16 @@ test "a number that was once a point is unknown, like any other word, and the co
       expect send("station", "SINCE {word}\n") == "UNKNOWN-POINT\n"
     }
 
-    expect since("000") == "{lines_of(sets_for([1, 2, 3]))}END\n"
+    expect since("000").text == "{lines_of(sets_for([1, 2, 3]))}END\n"
   })
 }
 
 test "two relays that began with old data don't share their points" {
   with_relay(() => {
     start_on(three_old_sets)
-    point = point_after("0")
+    point = since("0").point()
     start_on(three_old_sets)
-    expect since(point) == "UNKNOWN-POINT\n"
+    expect since(point).text == "UNKNOWN-POINT\n"
   })
 }
 
@@ -1163,32 +1170,32 @@ test "on old data and a full disk, pulls are served, and points wait until they 
     set_disk_fault(:full)
     start([])
     expect pull("1") == "{sample(1, 1, 1).lines()}END\n"
-    expect since("0") == "ERROR unavailable\n"
-    expect pull_tle("1") == "NO-TLE 1\nEND\n"
-    expect call("station", "SINCE-TLE 0\n") == "ERROR unavailable\n"
-    expect since("0 1") == "ERROR unavailable\n"
-    expect since("0 x") == "ERROR bad-request\n"
+    expect since("0").text == "ERROR unavailable\n"
+    expect pull("1", :tle) == "NO-TLE 1\nEND\n"
+    expect since("0", :tle).text == "ERROR unavailable\n"
+    expect since("0 1").text == "ERROR unavailable\n"
+    expect since("0 x").text == "ERROR bad-request\n"
 
     set_disk_fault(:ok)
     wait(1m)
-    point = point_after("0")
+    point = since("0").point()
     restart(:power_cut)
-    expect since(point) == "END\n"
+    expect since(point).text == "END\n"
   })
 }
 
 test "whatever fails at the first start on old data, a point that's given goes on working" {
   with_relay(() => {
     stop_and_put(three_old_sets)
-    reply = simulate(() => {
+    answer = simulate(() => {
       start([])
-      call("station", "SINCE 0\n")
+      since("0")
     })
 
     wait(1m)
     restart(:power_cut)
-    expect since("0") == "{lines_of(sets_for([1, 2, 3]))}END\n"
-    if split_point(reply).1 is some(point) { expect since(point) == "END\n" }
+    expect since("0").text == "{lines_of(sets_for([1, 2, 3]))}END\n"
+    if answer.given is some(point) { expect since(point).text == "END\n" }
   })
 }
 
@@ -1202,40 +1209,37 @@ test "earlier data opens with its points, and NO-TLE counts toward a page" {
   with_relay_in_january(() => {
     start_on(old_999_sets)
     satellites = from_to(1, 999)
-    expect since("0") == "{lines_of(sets_for(satellites))}END\n"
+    expect since("0").text == "{lines_of(sets_for(satellites))}END\n"
     expect push_standard([set_a]) + push_standard([set_b]) == "STORED 25544\nSTORED 182345\n"
-    expect since_tle(point_after_999).0 == "{set_a.lines()}{set_b.lines()}END\n"
+    expect since(point_after_999, :tle).text == "{set_a.lines()}{set_b.lines()}END\n"
 
-    (page, next) = since_tle("0")
-    expect page == "{satellites.map(each => "NO-TLE {each}\n").join("")}{set_a.lines()}MORE\n"
-    expect since(next) == "{b_in_own_form}END\n"
+    first = since("0", :tle)
+    expect first.text == "{satellites.map(each => "NO-TLE {each}\n").join("")}{set_a.lines()}MORE\n"
+    expect since(first.point()).text == "{b_in_own_form}END\n"
   })
 }
 
 // ## Following a list of satellites
-
-// Expects a reply of these lines and END, and returns its point.
-fn expect_end(request: Str, lines: Str) -> Text {
-  (page, point) = split_point(call("station", "{request}\n"))
-  expect page == "{lines}END\n"
-  point else panic("no point was given")
-}
 
 fn listed(satellites: [Int]) -> Text { satellites.map(each => "{each}").join(" ") }
 
 test "a list gets the changes of just its satellites, oldest first, through restarts" {
   with_relay_in_january(() => {
     store(sets_for([9, 5, 7]))
-    p = expect_end("SINCE 0 7 9 11", lines_of(sets_for([9, 7])))
-    _ = expect_end("SINCE {p} 7 9 11", "")
-    _ = expect_end("SINCE 0", lines_of(sets_for([9, 5, 7])))
+    first = since("0 7 9 11")
+    expect first.text == "{lines_of(sets_for([9, 7]))}END\n"
+    p = first.point()
+    expect since("{p} 7 9 11").text == "END\n"
+    expect since("0").text == "{lines_of(sets_for([9, 5, 7]))}END\n"
 
     store(sets_for([5, 7], 2))
     store(sets_for([11]))
     store(sets_for([7], 3))
     expect push([sample(9, 1, 1)]) == "REFUSED 9 epoch,element-number not-advanced\n"
-    changed = sample(11, 1, 1).lines() + sample(7, 3, 3).lines()
-    q = expect_end("SINCE {p} 7 9 11", changed)
+    changed = lines_of([sample(11, 1, 1), sample(7, 3, 3)])
+    second = since("{p} 7 9 11")
+    expect second.text == "{changed}END\n"
+    q = second.point()
 
     for round in 0..3 {
       if round == 1 { restart(:killed) }
@@ -1246,9 +1250,9 @@ test "a list gets the changes of just its satellites, oldest first, through rest
         restart(:terminated)
       }
 
-      _ = expect_end("SINCE {p} 7 9 11", changed)
-      _ = expect_end("SINCE {p} 11 9 007 7", changed)
-      _ = expect_end("SINCE {q} 7 9 11", "")
+      expect since("{p} 7 9 11").text == "{changed}END\n"
+      expect since("{p} 11 9 007 7").text == "{changed}END\n"
+      expect since("{q} 7 9 11").text == "END\n"
     }
   })
 }
@@ -1257,37 +1261,41 @@ test "a list's sets come in the form that's asked for, and its point works with 
   with_relay_in_january(() => {
     expect push_standard([set_a]) == "STORED 25544\n"
     store(sets_for([5, 7]))
-    p = expect_end("SINCE-TLE 0 7 25544", "{set_a.lines()}NO-TLE 7\n")
-    _ = expect_end("SINCE 0 7 25544", a_in_own_form + sample(7, 1, 1).lines())
+    first = since("0 7 25544", :tle)
+    expect first.text == "{set_a.lines()}NO-TLE 7\nEND\n"
+    p = first.point()
+    expect since("0 7 25544").text == "{a_in_own_form}{sample(7, 1, 1).lines()}END\n"
     store(sets_for([7], 2))
-    _ = expect_end("SINCE {p} 7 25544", sample(7, 2, 2).lines())
+    expect since("{p} 7 25544").text == "{sample(7, 2, 2).lines()}END\n"
   })
 }
 
 test "a list may name 1,000 satellites and no more, and never gets MORE" {
   with_relay_in_january(() => {
     store(sets_for(from_to(1, 2_500)))
-    _ = expect_end("SINCE 0 2500 1", lines_of(sets_for([1, 2_500])))
+    expect since("0 2500 1").text == "{lines_of(sets_for([1, 2_500]))}END\n"
     thousand = from_to(1_001, 2_000)
-    _ = expect_end("SINCE 0 {listed(thousand)}", lines_of(sets_for(thousand)))
-    for request in ["SINCE 0", "SINCE-TLE 0", "SINCE nonsense"] {
-      for too_many in [listed(from_to(1_001, 2_001)), " 5".repeat(1_001)] {
-        expect call("station", "{request} {too_many}\n") == "ERROR bad-request\n"
+    expect since("0 {listed(thousand)}").text == "{lines_of(sets_for(thousand))}END\n"
+    for too_many in [listed(from_to(1_001, 2_001)), " 5".repeat(1_001)] {
+      for (point, form) in [("0", Form.own), ("0", :tle), ("nonsense", :own)] {
+        expect since("{point} {too_many}", form).text == "ERROR bad-request\n"
       }
     }
 
     longest = " 999999999".repeat(1_000)
-    expect call("station", "SINCE-TLE {"x".repeat(64)}{longest}\n") == "UNKNOWN-POINT\n"
-    expect call("station", "SINCE 0{longest}{longest}\n") == "ERROR line-too-long\n"
+    expect since("{"x".repeat(64)}{longest}", :tle).text == "UNKNOWN-POINT\n"
+    expect since("0{longest}{longest}").text == "ERROR line-too-long\n"
   })
 }
 
 test "a listed satellite comes once its first set is stored" {
   with_relay_in_january(() => {
-    p = expect_end("SINCE 0 7", "")
+    first = since("0 7")
+    expect first.text == "END\n"
+    p = first.point()
     store(sets_for([5, 7]))
-    _ = expect_end("SINCE {p} 7", sample(7, 1, 1).lines())
-    expect since("nonsense 7") == "UNKNOWN-POINT\n"
+    expect since("{p} 7").text == "{sample(7, 1, 1).lines()}END\n"
+    expect since("nonsense 7").text == "UNKNOWN-POINT\n"
   })
 }
 
@@ -1296,54 +1304,62 @@ test "a point from before there were lists works with one, and still works witho
     start_on(old_999_sets)
     (five, seven) = (sample(5, 2, 2), sample(7, 2, 2))
     store_one_by_one([five, seven])
-    _ = expect_end("SINCE {point_after_999} 7 9", seven.lines())
-    _ = expect_end("SINCE {point_after_999}", lines_of([five, seven]))
+    expect since("{point_after_999} 7 9").text == "{seven.lines()}END\n"
+    expect since(point_after_999).text == "{lines_of([five, seven])}END\n"
   })
 }
 
 test "a station that adds a satellite, or stops sending a list, is told to start again" {
   with_relay_in_january(() => {
     store(sets_for([5, 7, 9]))
-    p = expect_end("SINCE 0 7 9", lines_of(sets_for([7, 9])))
+    first = since("0 7 9")
+    expect first.text == "{lines_of(sets_for([7, 9]))}END\n"
+    p = first.point()
     if each(false, true) { restart(:killed) }
     for request in ["SINCE {p} 5 7 9", "SINCE {p} 5 7", "SINCE-TLE {p} 5", "SINCE {p}"] {
       expect send("other", "{request}\n") == "UNKNOWN-POINT\n"
     }
 
-    _ = expect_end("SINCE 0 5 7 9", lines_of(sets_for([5, 7, 9])))
-    _ = expect_end("SINCE {p} 9 7", "")
+    expect since("0 5 7 9").text == "{lines_of(sets_for([5, 7, 9]))}END\n"
+    expect since("{p} 9 7").text == "END\n"
   })
 }
 
 test "another list's point works once all that's asked for has changed, and not before" {
   with_relay_in_january(() => {
     store(sets_for([5, 7]))
-    p = expect_end("SINCE 0 5 7", lines_of(sets_for([5, 7])))
-    _ = expect_end("SINCE {p} 11", "")
-    expect since("{p} 7") == "UNKNOWN-POINT\n"
+    first = since("0 5 7")
+    expect first.text == "{lines_of(sets_for([5, 7]))}END\n"
+    p = first.point()
+    expect since("{p} 11").text == "END\n"
+    expect since("{p} 7").text == "UNKNOWN-POINT\n"
 
     store(sets_for([7], 2))
-    q = expect_end("SINCE {p} 7 11", sample(7, 2, 2).lines())
-    _ = expect_end("SINCE {q} 7 11", "")
-    expect since(p) == "UNKNOWN-POINT\n"
+    second = since("{p} 7 11")
+    expect second.text == "{sample(7, 2, 2).lines()}END\n"
+    q = second.point()
+    expect since("{q} 7 11").text == "END\n"
+    expect since(p).text == "UNKNOWN-POINT\n"
 
     store(sets_for([5], 2))
-    r = expect_end("SINCE {p}", lines_of(sets_for([7, 5], 2)))
-    _ = expect_end("SINCE {r} 5", "")
+    third = since(p)
+    expect third.text == "{lines_of(sets_for([7, 5], 2))}END\n"
+    r = third.point()
+    expect since("{r} 5").text == "END\n"
   })
 }
 
 test "a point from between two pages works with a list" {
   with_relay_in_january(() => {
     store(sets_for(from_to(1, 1_001)))
-    _ = expect_end("SINCE {point_after("0")} 1000 1001", sample(1_001, 1, 1).lines())
+    expect since("{since("0").point()} 1000 1001").text == "{sample(1_001, 1, 1).lines()}END\n"
   })
 }
 
 test "asking with a list saves nothing, and changes no other station's replies" {
   with_relay_in_january(() => {
     store(sets_for([5, 7]))
-    p = point_after("0 5")
+    p = since("0 5").point()
     store(sets_for([7], 2))
     others = ["SINCE 0\n", "SINCE {p} 5\n", "SINCE {p}\n", "SINCE-TLE 0 7\n", "PULL 5 7 9\n"]
     replies = others.map(request => call("other", request))
@@ -1357,22 +1373,14 @@ test "asking with a list saves nothing, and changes no other station's replies" 
 
 // ## Sets that are lost between two pages
 
-// Expects a reply of these lines and MORE, and returns its point.
-fn expect_more(request: Str, lines: Str) -> Text {
-  (page, point) = split_point(call("station", "{request}\n"))
-  expect page == "{lines}MORE\n"
-  point else panic("no point was given")
-}
-
 // Follows SINCE until END, expects these sets in full pages, and returns the point.
 fn expect_pages(first_point: Str, sets: [Sample]) -> Text {
   var point: Text = first_point
   for page in sets.chunks(1_000) {
-    point = if page.last() == sets.last() {
-      expect_end("SINCE {point}", lines_of(page))
-    } else {
-      expect_more("SINCE {point}", lines_of(page))
-    }
+    answer = since(point)
+    expect answer.text
+      == lines_of(page) + if page.last() == sets.last() { "END\n" } else { "MORE\n" }
+    point = answer.point()
   }
 
   point
@@ -1396,7 +1404,9 @@ test "a MORE point is unknown once a set that was due on a later page is lost" {
     store(sets_for(from_to(1, 1_001)))
     backup = if each(true, false) { some(stop_and_back_up()) } else { none }
     store(sets_for([1], 2))
-    p = expect_more("SINCE 0", lines_of(sets_for(from_to(2, 1_001))))
+    first = since("0")
+    expect first.text == "{lines_of(sets_for(from_to(2, 1_001)))}MORE\n"
+    p = first.point()
     if backup is some(files) {
       stop_and_restore(files)
     } else {
@@ -1408,11 +1418,11 @@ test "a MORE point is unknown once a set that was due on a later page is lost" {
     for round in 0..3 {
       if round == 1 { store(sets_for([2_001, 2_002])) }
       if round == 2 { restart(:terminated) }
-      for request in ["SINCE {p}", "SINCE-TLE {p}", "SINCE {p} 1"] {
-        expect call("station", "{request}\n") == "UNKNOWN-POINT\n"
+      for answer in [since(p), since(p, :tle), since("{p} 1")] {
+        expect answer.text == "UNKNOWN-POINT\n"
       }
 
-      _ = expect_more("SINCE 0", lines_of(sets_for(from_to(1, 1_000))))
+      expect since("0").text == "{lines_of(sets_for(from_to(1, 1_000)))}MORE\n"
     }
   })
 }
@@ -1425,10 +1435,12 @@ test "a restore between two pages doesn't leave a station with stale orbits" {
     store(sets_for(all, 2))
     backup = stop_and_back_up()
     store(sets_for(from_to(1, 500), 3))
-    b = expect_more("SINCE {a}", lines_of(sets_for(from_to(501, 1_500), 2)))
+    between = since(a)
+    expect between.text == "{lines_of(sets_for(from_to(501, 1_500), 2))}MORE\n"
+    b = between.point()
 
     stop_and_restore(backup)
-    expect since(b) == "UNKNOWN-POINT\n"
+    expect since(b).text == "UNKNOWN-POINT\n"
     _ = expect_pages(a, sets_for(all, 2))
   })
 }
@@ -1437,9 +1449,11 @@ test "a MORE point lasts if only sets that were stored after it was given are lo
   with_relay_in_january(() => {
     // Earlier builds ended the first page with this same word, whatever was left.
     store(sets_for(from_to(1, 1_000)))
-    earlier_c = point_after("0")
+    earlier_c = since("0").point()
     store(sets_for(from_to(1_001, 1_500)))
-    c = each(expect_more("SINCE 0", lines_of(sets_for(from_to(1, 1_000)))), earlier_c)
+    first = since("0")
+    expect first.text == "{lines_of(sets_for(from_to(1, 1_000)))}MORE\n"
+    c = each(first.point(), earlier_c)
     backup = stop_and_back_up()
     store(sets_for([7], 2))
 
@@ -1452,12 +1466,12 @@ test "a MORE point lasts if only sets that were stored after it was given are lo
       }
 
       if round == 2 { restart(:killed) }
-      _ = expect_end("SINCE {c}", rest + sample(7, 2, 2).lines())
+      expect since(c).text == "{rest}{sample(7, 2, 2).lines()}END\n"
     }
 
     stop_and_restore(backup)
-    _ = expect_end("SINCE {c}", rest)
-    _ = expect_end("SINCE {c} 7 1500", sample(1_500, 1, 1).lines())
+    expect since(c).text == "{rest}END\n"
+    expect since("{c} 7 1500").text == "{sample(1_500, 1, 1).lines()}END\n"
   })
 }
 
@@ -1529,9 +1543,10 @@ test "however a station changes its list, it ends up with the freshest set of ea
     for i, (pushed, list) in rounds.first_items(20) {
       if pushed is some(satellite) { store_one_by_one([sample(satellite, i + 1, i + 1)]) }
       named: Str = list?.spelling else ""
-      if since("{point} {named}") == "UNKNOWN-POINT\n" { point = "0" }
-      received += since("{point} {named}")
-      point = point_after("{point} {named}")
+      if since("{point} {named}").text == "UNKNOWN-POINT\n" { point = "0" }
+      answer = since("{point} {named}")
+      received += answer.text
+      point = answer.point()
 
       for line in pull(if list is none { "1 2" } else { named }).lines() {
         expect line.starts_with("NONE") or received.contains("{line}\n")

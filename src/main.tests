@@ -637,21 +637,52 @@ test "a standard set's element number doesn't wrap after 9999" {
 
 const twenty_sets: List<Sample> = sets_for(from_to(101, 120))
 
-type Damage = changed_byte | cut_off
+const log_files: List<Text> = ["data/sets.0", "data/sets.1"]
 
-// Damages the log at the place where this set is saved.
-fn damage(set: Sample, how: Damage) {
-  expect scenarios.count_files_containing(set.line_1()) == 1
-  for path in ["data/sets.0", "data/sets.1"] {
-    var saved = scenarios.read_file_bytes(path) else continue
-    at = saved.find_bytes(set.line_1()) else continue
-    match how {
-      :changed_byte => saved[at + 2] += 1
-      :cut_off => saved.truncate(at)
-    }
+// A byte of one of those files, which is the first unless another is given.
+data Spot { file: Text, at: Size = 0 }
 
-    scenarios.write_file(path, saved)
+type Damage = changed_byte | cut_off | removed
+
+// Changes that byte, cuts the file off just before it, or removes the whole file.
+fn damage(spot: Spot, how: Damage) {
+  var saved = contents_of(spot.file)
+  match how {
+    :changed_byte => if spot.at < saved.size { saved[spot.at] ^= 1 }
+    :cut_off => saved.truncate(spot.at)
+    :removed => return scenarios.remove_file(spot.file)
   }
+
+  scenarios.write_file(spot.file, saved)
+}
+
+fn contents_of(file: Str) -> List<u8> {
+  scenarios.read_file_bytes(file) else panic("the log has two files")
+}
+
+// Where the log has this set's first line.
+fn line_of(set: Sample) -> Spot {
+  expect scenarios.count_files_containing(set.line_1()) == 1
+  for file in log_files {
+    if contents_of(file).find_bytes(set.line_1()) is some(at) { return Spot { file, at } }
+  }
+
+  panic("the set isn't in the log")
+}
+
+// Where this set's record begins. Each record begins and ends with a line break.
+fn record_of(set: Sample) -> Spot {
+  var spot = line_of(set)
+  saved = contents_of(spot.file)
+  while not (saved[spot.at - 1..spot.at + 1] == "\n\n" and saved[spot.at + 1].is_digit()) {
+    spot.at -= 1
+  }
+
+  spot
+}
+
+fn damage_both_files(how: Damage) {
+  for file in log_files { damage(Spot { file }, how) }
 }
 
 fn exit_code_of_a_start() -> Int {
@@ -662,7 +693,7 @@ test "after SIGTERM, a changed byte in any set or a log that's cut short gives e
   with_relay(() => {
     store_one_by_one(twenty_sets)
     send_sigterm()
-    damage(twenty_sets[each(0, 10, 19)], each(Damage.all))
+    damage(line_of(twenty_sets[each(0, 10, 19)]), each(:changed_byte, :cut_off))
     expect exit_code_of_a_start() == 4
   })
 }
@@ -672,21 +703,14 @@ test "after SIGTERM, a log whose two files are both empty gives exit code 4" {
     store_one_by_one(twenty_sets)
     if each(false, true) { wait(2h) }  // Then the log is only a checkpoint.
     send_sigterm()
-    for path in ["data/sets.0", "data/sets.1"] { scenarios.write_file(path, "") }
+    damage_both_files(:cut_off)
     expect exit_code_of_a_start() == 4
   })
 }
 
-const log_files: List<Text> = ["data/sets.0", "data/sets.1"]
-
-type Loss = emptied | removed
-
 // Loses both of the log's files, and expects each start to exit with 4 and change nothing.
-fn expect_refused_after(loss: Loss) {
-  for path in log_files {
-    befall(path, if loss is :emptied { :cut_to(0) } else { :removed })
-  }
-
+fn expect_refused_after(loss: Damage) {
+  damage_both_files(loss)
   files = back_up()
   for _ in 0..2 { expect exit_code_of_a_start() == 4 and back_up() == files }
 }
@@ -697,7 +721,7 @@ test "after a crash just as the first set is acknowledged, a lost log gives exit
     expect call("tracker", "{push_request([sample(7, 1, 1)])}BYE\n")
       == "STORED 7\nERROR bad-request\n"
     if each(false, true) { power_loss() } else { kill() }
-    expect_refused_after(each(Loss.all))
+    expect_refused_after(each(:cut_off, :removed))
 
     empty_the_folder()
     start([])
@@ -717,7 +741,7 @@ test "an earlier build's log isn't taken for a new one, once its sets have been 
     start([])
     if each(true, false) { expect pull("7") == "{sample(7, 1, 1).lines()}END\n" }
     if each(false, true) { power_loss() } else { kill() }
-    expect_refused_after(each(Loss.all))
+    expect_refused_after(each(:cut_off, :removed))
   })
 }
 
@@ -729,7 +753,7 @@ test "an earlier build's sets are marked and served even if the disk is full" {
     expect pull("1") == "{sample(1, 1, 1).lines()}END\n"
     kill()
     set_disk_fault(:ok)
-    expect_refused_after(:emptied)
+    expect_refused_after(:cut_off)
   })
 }
 
@@ -748,7 +772,7 @@ test "whatever fails during the first push, the relay starts again, and guards a
     files = back_up()
     was_shown = [first, second].any(reply => reply.contains("STORED") or reply.contains("advanced"))
       or pulled.contains(set.line_1())
-    if was_shown { expect_refused_after(:emptied) }
+    if was_shown { expect_refused_after(:cut_off) }
 
     restore(files)
     start([])
@@ -761,10 +785,7 @@ test "a relay that crashes before any push starts again, even without its log" {
   with_relay_in_january(() => {
     expect pull("7") == "NONE 7\nEND\n"
     if each(false, true) { power_loss() } else { kill() }
-    if each(false, true) {
-      for path in log_files { befall(path, :cut_to(0)) }
-    }
-
+    if each(false, true) { damage_both_files(:cut_off) }
     start([])
     store(sets_for([7]))
   })
@@ -774,7 +795,7 @@ test "a log that has only lost its end still starts, though that held every set"
   with_relay_in_january(() => {
     store(sets_for([7]))
     kill()
-    cut_before_record_of(sample(7, 1, 1).line_1())
+    damage(record_of(sample(7, 1, 1)), :cut_off)
     start([])
     for how in Stop.all { restart(how) }
     expect pull("7") == "NONE 7\nEND\n"
@@ -797,36 +818,25 @@ test "whatever fails as it stops and starts, a sound log isn't taken for an empt
 }
 
 type Place = Int where 0 <= it <= 1_500
-type Fate = kept | removed | cut_to(Place) | changed_at(Place)
-
-fn befall(path: Str, fate: Fate) {
-  var saved = scenarios.read_file_bytes(path) else panic("the log has two files")
-  match fate {
-    :kept => {}
-    :removed => return scenarios.remove_file(path)
-    :cut_to(size) => saved.truncate(size)
-    :changed_at(at) => if at < saved.size { saved[at] ^= 1 }
-  }
-
-  scenarios.write_file(path, saved)
-}
 
 test "after SIGTERM, whatever befalls the log's files, each start has every set or exits with 4" (
-  fates: (Fate, Fate),
+  damages: [Damage?; 2],
+  places: [Place; 2],
   has_checkpoint: Bool,
 ) {
   with_relay(() => {
     _ = push(twenty_sets)
     if has_checkpoint { wait(2h) }
     send_sigterm()
-    befall("data/sets.0", fates.0)
-    befall("data/sets.1", fates.1)
+    for i, file in log_files {
+      if damages[i] is some(how) { damage(Spot { file, at: places[i] }, how) }
+    }
 
     for _ in 0..2 {
       before = checkpoint()
       start([])
       if before.exit_codes() == [4] {
-        expect fates != (:kept, :kept)
+        expect damages.any(how => how is not none)
       } else {
         expect since("0").text == "{lines_of(twenty_sets)}END\n"
         send_sigterm()
@@ -841,7 +851,7 @@ test "after a kill at a quiet time, a changed byte in any set gives exit code 4"
     store_one_by_one(twenty_sets)
     wait(1s)
     kill()
-    damage(twenty_sets[each(0, 18, 19)], :changed_byte)
+    damage(line_of(twenty_sets[each(0, 18, 19)]), :changed_byte)
     expect exit_code_of_a_start() == 4
   })
 }
@@ -850,7 +860,7 @@ test "after a power failure, a changed byte before the last sync gives exit code
   with_relay(() => {
     store_one_by_one(twenty_sets)
     power_loss()
-    damage(twenty_sets[each(0, 18)], :changed_byte)
+    damage(line_of(twenty_sets[each(0, 18)]), :changed_byte)
     expect exit_code_of_a_start() == 4
   })
 }
@@ -860,7 +870,7 @@ test "after a crash, any damage to a checkpoint gives exit code 4" {
     store_one_by_one(twenty_sets)
     wait(2h)
     kill()
-    damage(twenty_sets[each(0, 19)], each(Damage.all))
+    damage(line_of(twenty_sets[each(0, 19)]), each(:changed_byte, :cut_off))
     expect exit_code_of_a_start() == 4
   })
 }
@@ -868,7 +878,7 @@ test "after a crash, any damage to a checkpoint gives exit code 4" {
 // The next three tests show where that promise stops, as README.md describes. This damages one of
 // the twenty sets, and expects the relay to start with only those before it.
 fn expect_start_without(first_lost: Size, how: Damage) {
-  damage(twenty_sets[first_lost], how)
+  damage(line_of(twenty_sets[first_lost]), how)
   before = checkpoint()
   start([])
   expect since("0").text == "{lines_of(twenty_sets[..first_lost])}END\n"
@@ -960,7 +970,7 @@ test "a point is unknown once the log has lost its end, and to a relay with the 
     _ = push(sets_for([2, 3]))
     point = since("0").point()
     kill()
-    cut_before_record_of(sample(3, 1, 1).line_1())
+    damage(record_of(sample(3, 1, 1)), :cut_off)
     before = checkpoint()
     start([])
     expect not before.was_logged("sets.torn")
@@ -973,20 +983,6 @@ test "a point is unknown once the log has lost its end, and to a relay with the 
     store_one_by_one(sets_for([1, 2, 3, 4, 5]))
     expect since(point).text == "UNKNOWN-POINT\n"
   })
-}
-
-// Each record of the log begins and ends with a line break.
-fn cut_before_record_of(line_1: Str) {
-  expect scenarios.count_files_containing(line_1) == 1
-  for path in ["data/sets.0", "data/sets.1"] {
-    saved = scenarios.read_file_bytes(path) else continue
-    var end = saved.find_bytes(line_1) else continue
-    while not (saved[end - 1] == '\n' and saved[end] == '\n' and saved[end + 1].is_digit()) {
-      end -= 1
-    }
-
-    scenarios.write_file(path, saved[..end])
-  }
 }
 
 // A copy that's made while the relay runs is what a log comes to when a crash loses its end.
@@ -1411,7 +1407,7 @@ test "a MORE point is unknown once a set that was due on a later page is lost" {
       stop_and_restore(files)
     } else {
       kill()
-      cut_before_record_of(sample(1, 2, 2).line_1())
+      damage(record_of(sample(1, 2, 2)), :cut_off)
       start([])
     }
 

@@ -1097,6 +1097,10 @@ const after_midnight = "1 7 2017-01-01T00:00:00.2Z 1 5\n2 7 x 9\n"
 const leap_and_other =
   "1 7 2016-12-31T23:59:60.5Z 2 8\n2 7 x 9\n1 8 2026-01-01T00:00:00Z 1 4\n2 8 x 0\n"
 
+fn expect_leap_second_is_served() {
+  expect pull("7 8") == "{leap_and_other}END\n" and since("0").text == "{leap_and_other}END\n"
+}
+
 test "old data opens with a set from a leap second that replaced one from the next second" {
   with_relay_in_january(() => {
     expect call("tracker", "PUSH 3\n{after_midnight}{leap_and_other}")
@@ -1105,15 +1109,12 @@ test "old data opens with a set from a leap second that replaced one from the ne
     stop_and_put(old_leap_second)
     if each(false, true) { scenarios.remove_file("data/sets.end") }  // as a kill leaves it
     start([])
-    for round in 0..3 {
-      if round == 1 { restart(:killed) }
-      if round == 2 {
-        wait(2h, jumps: 4)
-        restart(:terminated)
-      }
-
-      expect pull("7 8") == "{leap_and_other}END\n" and since("0").text == "{leap_and_other}END\n"
-    }
+    expect_leap_second_is_served()
+    restart(:killed)
+    expect_leap_second_is_served()
+    wait(2h, jumps: 4)
+    restart(:terminated)
+    expect_leap_second_is_served()
 
     expect call("tracker", "PUSH 1\n1 7 2016-12-31T23:59:60.4Z 3 8\n2 7 x 9\n")
       == "REFUSED 7 epoch not-advanced\n"
@@ -1219,37 +1220,40 @@ test "earlier data opens with its points, and NO-TLE counts toward a page" {
 
 fn listed(satellites: [Int]) -> Text { satellites.map(each => "{each}").join(" ") }
 
+// The list 7 9 11 gets these changes from the earlier point, however it's spelled, and none from
+// the later.
+fn expect_list_goes_on(earlier: Str, changes: [Sample], later: Str) {
+  for list in ["7 9 11", "11 9 007 7"] {
+    expect since("{earlier} {list}").text == "{lines_of(changes)}END\n"
+  }
+
+  expect since("{later} 7 9 11").text == "END\n"
+}
+
 test "a list gets the changes of just its satellites, oldest first, through restarts" {
   with_relay_in_january(() => {
     store(sets_for([9, 5, 7]))
     first = since("0 7 9 11")
     expect first.text == "{lines_of(sets_for([9, 7]))}END\n"
-    p = first.point()
-    expect since("{p} 7 9 11").text == "END\n"
+    earlier = first.point()
+    expect since("{earlier} 7 9 11").text == "END\n"
     expect since("0").text == "{lines_of(sets_for([9, 5, 7]))}END\n"
 
     store(sets_for([5, 7], 2))
-    store(sets_for([11]))
-    store(sets_for([7], 3))
+    changes = [sample(11, 1, 1), sample(7, 3, 3)]
+    store_one_by_one(changes)
     expect push([sample(9, 1, 1)]) == "REFUSED 9 epoch,element-number not-advanced\n"
-    changed = lines_of([sample(11, 1, 1), sample(7, 3, 3)])
-    second = since("{p} 7 9 11")
-    expect second.text == "{changed}END\n"
-    q = second.point()
+    later = since("{earlier} 7 9 11").point()
+    expect_list_goes_on(earlier, changes, later)
 
-    for round in 0..3 {
-      if round == 1 { restart(:killed) }
-      if round == 2 {
-        store(sets_for([5], 3))  // No checkpoint is due until this run has stored a set.
-        wait(2h)
-        expect scenarios.count_files_containing(sample(7, 1, 1).line_1()) == 0
-        restart(:terminated)
-      }
+    restart(:killed)
+    expect_list_goes_on(earlier, changes, later)
 
-      expect since("{p} 7 9 11").text == "{changed}END\n"
-      expect since("{p} 11 9 007 7").text == "{changed}END\n"
-      expect since("{q} 7 9 11").text == "END\n"
-    }
+    store(sets_for([5], 3))  // No checkpoint is due until this run has stored a set.
+    wait(2h)
+    expect scenarios.count_files_containing(sample(7, 1, 1).line_1()) == 0
+    restart(:terminated)
+    expect_list_goes_on(earlier, changes, later)
   })
 }
 
@@ -1395,6 +1399,15 @@ fn stop_and_restore(backup: Backup) {
   start([])
 }
 
+// Expects the point to be unknown however it's sent, and a new start from 0 to get the first page.
+fn expect_unknown(point: Str) {
+  for answer in [since(point), since(point, :tle), since("{point} 1")] {
+    expect answer.text == "UNKNOWN-POINT\n"
+  }
+
+  expect since("0").text == "{lines_of(sets_for(from_to(1, 1_000)))}MORE\n"
+}
+
 test "a MORE point is unknown once a set that was due on a later page is lost" {
   with_relay_in_january(() => {
     store(sets_for(from_to(1, 1_001)))
@@ -1402,7 +1415,6 @@ test "a MORE point is unknown once a set that was due on a later page is lost" {
     store(sets_for([1], 2))
     first = since("0")
     expect first.text == "{lines_of(sets_for(from_to(2, 1_001)))}MORE\n"
-    p = first.point()
     if backup is some(files) {
       stop_and_restore(files)
     } else {
@@ -1411,15 +1423,11 @@ test "a MORE point is unknown once a set that was due on a later page is lost" {
       start([])
     }
 
-    for round in 0..3 {
-      if round == 1 { store(sets_for([2_001, 2_002])) }
-      if round == 2 { restart(:terminated) }
-      for answer in [since(p), since(p, :tle), since("{p} 1")] {
-        expect answer.text == "UNKNOWN-POINT\n"
-      }
-
-      expect since("0").text == "{lines_of(sets_for(from_to(1, 1_000)))}MORE\n"
-    }
+    expect_unknown(first.point())
+    store(sets_for([2_001, 2_002]))
+    expect_unknown(first.point())
+    restart(:terminated)
+    expect_unknown(first.point())
   })
 }
 
@@ -1443,31 +1451,30 @@ test "a restore between two pages doesn't leave a station with stale orbits" {
 
 test "a MORE point lasts if only sets that were stored after it was given are lost" {
   with_relay_in_january(() => {
-    // Earlier builds ended the first page with this same word, whatever was left.
-    store(sets_for(from_to(1, 1_000)))
-    earlier_c = since("0").point()
-    store(sets_for(from_to(1_001, 1_500)))
+    // Before MORE points had a `+`, the first page ended with this same word, whatever was left.
+    (first_page, rest) = (sets_for(from_to(1, 1_000)), sets_for(from_to(1_001, 1_500)))
+    store(first_page)
+    without_plus = since("0").point()
+    store(rest)
     first = since("0")
-    expect first.text == "{lines_of(sets_for(from_to(1, 1_000)))}MORE\n"
-    c = each(first.point(), earlier_c)
+    expect first.text == "{lines_of(first_page)}MORE\n"
+    point = each(first.point(), without_plus)
     backup = stop_and_back_up()
+
     store(sets_for([7], 2))
+    second_page = "{lines_of(rest)}{sample(7, 2, 2).lines()}END\n"
+    expect since(point).text == second_page
 
-    rest = lines_of(sets_for(from_to(1_001, 1_500)))
-    for round in 0..3 {
-      if round == 1 {
-        wait(2h, jumps: 4)
-        expect scenarios.count_files_containing(sample(7, 1, 1).line_1()) == 0
-        restart(:terminated)
-      }
-
-      if round == 2 { restart(:killed) }
-      expect since(c).text == "{rest}{sample(7, 2, 2).lines()}END\n"
-    }
+    wait(2h, jumps: 4)
+    expect scenarios.count_files_containing(sample(7, 1, 1).line_1()) == 0
+    restart(:terminated)
+    expect since(point).text == second_page
+    restart(:killed)
+    expect since(point).text == second_page
 
     stop_and_restore(backup)
-    expect since(c).text == "{rest}END\n"
-    expect since("{c} 7 1500").text == "{sample(1_500, 1, 1).lines()}END\n"
+    expect since(point).text == "{lines_of(rest)}END\n"
+    expect since("{point} 7 1500").text == "{sample(1_500, 1, 1).lines()}END\n"
   })
 }
 

@@ -1,67 +1,36 @@
 // These tests run the real main on a simulated network, disk and clock.
 import concurrency_check
 import tasks
-import time
 import server/scenarios {
   checkpoint, kill, move_clock, power_loss, send_sigterm, set_disk_fault, start, wait, write_bytes,
 }
 import ./model { Model, offer, Offers, Orbit, Request, Sent }
 import ./samples {
-  from_to, lines_of, push_request, Sample, sample, set_a, set_b, sets_for, split_point, Tle,
-  with_check_digit,
+  a_in_own_form, b_in_own_form, from_to, lines_of, push_request, Sample, sample, set_a, set_b,
+  sets_for, split_point, Tle, with_check_digit,
 }
+import ./scenes/helpers/clients {
+  call, Form, pull, push, push_standard, send, since, store, store_one_by_one,
+}
+import ./scenes/helpers/folder {
+  back_up, Damage, damage, damage_both_files, empty_the_folder, line_of, log_files, old_999_sets,
+  old_leap_second, old_mistyped_year, point_after_999, record_of, restore, Spot, start_on,
+  stop_and_back_up, stop_and_put, stop_and_restore, three_old_sets,
+}
+import ./scenes/helpers/machine { exit_code_of_a_start, restart, set_clock, Stop }
 
 with scenarios
 
-fn with_relay(scenario: fn()) {
+pub fn with_relay(scenario: fn()) {
   scenarios.run(main, settings: ["--listen", "127.0.0.1:8090", "--data", "data"], scenario)
 }
 
-// Sends text on the named connection, which stays open, and returns the reply.
-fn send(connection: Str, text: Str) -> Text {
-  write_bytes(connection, text, 40s).bytes().utf8_lossy()
-}
-
-// Like `send`, but closes the connection afterwards, so that the next call works after a restart.
-fn call(connection: Str, request: Str) -> Text {
-  reply = write_bytes(connection, request, 40s)
-  if not reply.is_closed() { scenarios.close(connection) }
-  reply.bytes().utf8_lossy()
-}
-
-fn push(sets: [Sample]) -> Text { call("tracker", push_request(sets)) }
-
-// Pushes these in as few requests as it can, and expects each to be stored.
-fn store(sets: [Sample]) {
-  for batch in sets.chunks(1_000) {
-    expect push(batch) == batch.map(set => "STORED {set.satellite}\n").join("")
-  }
-}
-
-// Each is synced before the next is sent.
-fn store_one_by_one(sets: [Sample]) {
-  for set in sets { store([set]) }
-}
-
-// The form that a station asks for its sets in, and what that adds to the request's name.
-table Form | suffix: Str {
-  own      | ""
-  tle      | "-TLE"
-}
-
-fn pull(satellites: Str, form: Form = :own) -> Text {
-  call("station", "PULL{form.suffix} {satellites}\n")
-}
-
-// A reply to SINCE. Its text leaves out the point that was given, which no test can foresee.
-data Answer { text: Text, given: Text? }
-
-fn Answer.point(self) -> Text { copy @given else panic("no point was given") }
-
-fn since(point_and_list: Str, form: Form = :own) -> Answer {
-  (text, given) = split_point(call("station", "SINCE{form.suffix} {point_and_list}\n"))
-  expect (given is not none) == (text.ends_with("END\n") or text.ends_with("MORE\n"))
-  Answer { text, given }
+// Otherwise a scene's clock begins on 1 March 2027.
+pub fn with_relay_in_january(scenario: fn()) {
+  with_relay(() => {
+    set_clock("2027-01-07T12:00:00Z")
+    scenario()
+  })
 }
 
 // ## Pushing
@@ -122,11 +91,6 @@ test "a leap second is earlier than the second that follows it" {
     expect push_bodies("1 6 2016-12-31T23:59:60.7Z 1", "2 6 x") == "STORED 6\n"
     expect push_bodies("1 6 2017-01-01T00:00:00.2Z 2", "2 6 x") == "STORED 6\n"
   })
-}
-
-fn set_clock(to: Str) {
-  moment = time.parse(to) else panic("{to} isn't a time")
-  move_clock(moment - Moment.from_ms(checkpoint().at))
 }
 
 test "a set with a mistyped year is refused, and doesn't block its satellite" {
@@ -240,18 +204,6 @@ test "changes come 1,000 at a time, and one that's made between two pages isn't 
 }
 
 // ## Restarts and a failing disk
-
-type Stop = terminated | killed | power_cut
-
-fn restart(how: Stop) {
-  match how {
-    :terminated => send_sigterm()
-    :killed => kill()
-    :power_cut => power_loss()
-  }
-
-  start([])
-}
 
 test "after a restart the relay has the same sets at the same points, and goes on from them" {
   with_relay(() => {
@@ -447,23 +399,6 @@ test "sets that are pushed while a checkpoint is being written are kept" {
 
 // ## Standard sets
 
-fn with_relay_in_january(scenario: fn()) {
-  with_relay(() => {
-    set_clock("2027-01-07T12:00:00Z")
-    scenario()
-  })
-}
-
-fn push_standard(sets: [Tle]) -> Text {
-  call("tracker", "PUSH {sets.size}\n{sets.map(set => set.lines()).join("")}")
-}
-
-const a_in_own_form = "1 25544 2008-09-20T12:25:40.104192Z 292 8\n"
-  + "2 25544 51.6416 247.4627 0006703 130.5360 325.0288 15.72125391 56353 -.00002182 00000-0 -11606-4 2\n"
-
-const b_in_own_form = "1 182345 2026-12-31T23:59:59.999136Z 7 0\n"
-  + "2 182345 0.0412 75.1000 0001500 9.0000 360.0000 1.00270000 12 .00000000 00000+0 00000+0 2\n"
-
 fn expect_a_is_served() {
   expect pull("25544 43013", :tle) == "{set_a.lines()}NONE 43013\nEND\n"
   expect since("0", :tle).text == "{set_a.lines()}END\n"
@@ -636,58 +571,6 @@ test "a standard set's element number doesn't wrap after 9999" {
 // ## Damaged data
 
 const twenty_sets: List<Sample> = sets_for(from_to(101, 120))
-
-const log_files: List<Text> = ["data/sets.0", "data/sets.1"]
-
-// A byte of one of those files, which is the first unless another is given.
-data Spot { file: Text, at: Size = 0 }
-
-type Damage = changed_byte | cut_off | removed
-
-// Changes that byte, cuts the file off just before it, or removes the whole file.
-fn damage(spot: Spot, how: Damage) {
-  var saved = contents_of(spot.file)
-  match how {
-    :changed_byte => if spot.at < saved.size { saved[spot.at] ^= 1 }
-    :cut_off => saved.truncate(spot.at)
-    :removed => return scenarios.remove_file(spot.file)
-  }
-
-  scenarios.write_file(spot.file, saved)
-}
-
-fn contents_of(file: Str) -> List<u8> {
-  scenarios.read_file_bytes(file) else panic("the log has two files")
-}
-
-// Where the log has this set's first line.
-fn line_of(set: Sample) -> Spot {
-  expect scenarios.count_files_containing(set.line_1()) == 1
-  for file in log_files {
-    if contents_of(file).find_bytes(set.line_1()) is some(at) { return Spot { file, at } }
-  }
-
-  panic("the set isn't in the log")
-}
-
-// Where this set's record begins. Each record begins and ends with a line break.
-fn record_of(set: Sample) -> Spot {
-  var spot = line_of(set)
-  saved = contents_of(spot.file)
-  while not (saved[spot.at - 1..spot.at + 1] == "\n\n" and saved[spot.at + 1].is_digit()) {
-    spot.at -= 1
-  }
-
-  spot
-}
-
-fn damage_both_files(how: Damage) {
-  for file in log_files { damage(Spot { file }, how) }
-}
-
-fn exit_code_of_a_start() -> Int {
-  scenarios.run_command("--listen 127.0.0.1:8090 --data data").exit_code
-}
 
 test "after SIGTERM, a changed byte in any set or a log that's cut short gives exit code 4" {
   with_relay(() => {
@@ -919,28 +802,6 @@ test "after a power failure, damage can lose most of the last push, and its poin
 
 // ## Points, after sets have been lost
 
-const data_files: List<Text> = ["sets.0", "sets.1", "sets.end", "sets.torn", "has-sets"]
-
-// What's in each of those files, if it's there.
-type Backup = List<List<u8>?>
-
-fn back_up() -> Backup {
-  data_files.map(name => scenarios.read_file_bytes("data/{name}"))
-}
-
-fn empty_the_folder() {
-  for name in data_files {
-    if scenarios.read_file_bytes("data/{name}") is not none { scenarios.remove_file("data/{name}") }
-  }
-}
-
-fn restore(backup: Backup) {
-  empty_the_folder()
-  for i, file in backup {
-    if file is some(contents) { scenarios.write_file("data/{data_files[i]}", contents) }
-  }
-}
-
 test "after a backup is restored, a point from before it works and a later one is unknown" {
   with_relay(() => {
     store_one_by_one(sets_for([1]))
@@ -1053,21 +914,6 @@ test "a point is unknown exactly when a change up to it is lost, and otherwise m
 
 // ## Data from before runs were saved
 
-// An earlier build wrote these folders. The zeros at each log's end have been cut off.
-const three_old_sets = embed "old_data/three_sets/"
-const old_mistyped_year = embed "old_data/mistyped_year/"
-
-fn stop_and_put(folder: [(Str, [u8])]) {
-  send_sigterm()
-  empty_the_folder()
-  for (name, contents) in folder { scenarios.write_file("data/{name}", contents) }
-}
-
-fn start_on(folder: [(Str, [u8])]) {
-  stop_and_put(folder)
-  start([])
-}
-
 test "old data opens with its sets in the same order, and goes on from them" {
   with_relay(() => {
     start_on(three_old_sets)
@@ -1091,7 +937,6 @@ test "old data opens with a set that would now be too far ahead" {
 }
 
 // The build at 47245b9 took a leap second for the second after it, so it stored all three of these.
-const old_leap_second = embed "old_data/leap_second/"
 const after_midnight = "1 7 2017-01-01T00:00:00.2Z 1 5\n2 7 x 9\n"
 
 const leap_and_other =
@@ -1197,10 +1042,6 @@ test "whatever fails at the first start on old data, a point that's given goes o
 }
 
 // ## Data from before standard sets
-
-// The build before them stored satellites 1 to 999 here, and gave this point for SINCE 0.
-const old_999_sets = embed "old_data/999_sets/"
-const point_after_999 = "819087882429923659-999"
 
 test "earlier data opens with its points, and NO-TLE counts toward a page" {
   with_relay_in_january(() => {
@@ -1384,19 +1225,6 @@ fn expect_pages(first_point: Str, sets: [Sample]) -> Text {
   }
 
   point
-}
-
-fn stop_and_back_up() -> Backup {
-  send_sigterm()
-  backup = back_up()
-  start([])
-  backup
-}
-
-fn stop_and_restore(backup: Backup) {
-  send_sigterm()
-  restore(backup)
-  start([])
 }
 
 // Expects the point to be unknown however it's sent, and a new start from 0 to get the first page.

@@ -47,6 +47,12 @@ pub const set_b = Tle {
   line_2: "2 J2345   0.0412  75.1000 0001500   9.0000 360.0000  1.00270000   123",
 }
 
+pub const a_in_own_form = "1 25544 2008-09-20T12:25:40.104192Z 292 8\n"
+  + "2 25544 51.6416 247.4627 0006703 130.5360 325.0288 15.72125391 56353 -.00002182 00000-0 -11606-4 2\n"
+
+pub const b_in_own_form = "1 182345 2026-12-31T23:59:59.999136Z 7 0\n"
+  + "2 182345 0.0412 75.1000 0001500 9.0000 360.0000 1.00270000 12 .00000000 00000+0 00000+0 2\n"
+
 pub fn Tle.lines(self) -> Text { "{@line_1}\n{@line_2}\n" }
 
 // Writes over a line from this column on, counting from 1, and makes its check digit right again.

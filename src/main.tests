@@ -1,9 +1,7 @@
 // These tests run the real main on a simulated network, disk and clock.
 import concurrency_check
 import tasks
-import server/scenarios {
-  checkpoint, kill, power_loss, send_sigterm, set_disk_fault, start, wait, write_bytes,
-}
+import server/scenarios { checkpoint, send_sigterm, set_disk_fault, start, wait, write_bytes }
 import ./model { Model, offer, Offers, Orbit, Request, Sent }
 import ./samples {
   a_in_own_form, b_in_own_form, from_to, lines_of, push_request, Sample, sample, set_a, set_b,
@@ -13,11 +11,10 @@ import ./scenes/helpers/clients {
   call, Form, pull, push, push_standard, send, since, store, store_one_by_one,
 }
 import ./scenes/helpers/folder {
-  back_up, Damage, damage, damage_both_files, empty_the_folder, line_of, log_files, old_999_sets,
-  old_leap_second, old_mistyped_year, point_after_999, record_of, restore, Spot, start_on,
+  back_up, old_999_sets, old_leap_second, old_mistyped_year, point_after_999, start_on,
   stop_and_put, three_old_sets,
 }
-import ./scenes/helpers/machine { exit_code_of_a_start, restart, set_clock, Stop }
+import ./scenes/helpers/machine { restart, set_clock, Stop }
 
 with scenarios
 
@@ -30,383 +27,6 @@ pub fn with_relay_in_january(scenario: fn()) {
   with_relay(() => {
     set_clock("2027-01-07T12:00:00Z")
     scenario()
-  })
-}
-
-// ## Restarts and a failing disk
-
-test "a held set stays, and comes back at a restart, whatever the clock says" {
-  with_relay(() => {
-    set = sample(5, 6, 1)
-    store_one_by_one([set])
-    point = since("0").point()
-    set_clock("1970-01-02T00:00:00Z")
-    if each(false, true) { wait(2h) }
-    restart(each(Stop.all))
-    expect pull("5") == "{set.lines()}END\n"
-    expect since(point).text == "END\n"
-    expect push([sample(5, 7, 2)]) == "REFUSED 5 epoch too-far-ahead\n"
-  })
-}
-
-test "a checkpoint drops the replaced sets from the disk, and keeps the rest" {
-  with_relay(() => {
-    (older, other, newer, later) =
-      (sample(5, 1, 1), sample(6, 1, 1), sample(5, 2, 2), sample(7, 1, 1))
-    _ = push([older, other])
-    after_two = since("0").point()
-    _ = push([newer])
-    expect scenarios.count_files_containing(older.line_1()) == 1
-    wait(2h)
-    expect scenarios.count_files_containing(older.line_1()) == 0
-
-    _ = push([later])
-    restart(each(Stop.all))
-    expect since("0").text == "{lines_of([other, newer, later])}END\n"
-    expect since(after_two).text == "{lines_of([newer, later])}END\n"
-  })
-}
-
-test "a full disk refuses pushes, and stations are still served" {
-  with_relay(() => {
-    (older, newer) = (sample(5, 1, 1), sample(5, 2, 2))
-    _ = push([older])
-    before = checkpoint()
-    set_disk_fault(:full)
-    expect push([newer]) == "REFUSED 5 storage unavailable\n"
-    expect since("0").text == "{older.lines()}END\n"
-    expect before.was_logged("can't save a set")
-
-    set_disk_fault(:ok)
-    wait(5s)
-    expect push([newer]) == "STORED 5\n"
-  })
-}
-
-test "stations are served after a crash, even if the disk is full" {
-  with_relay(() => {
-    _ = push([sample(5, 1, 1)])
-    kill()
-    set_disk_fault(:full)
-    start([])
-    expect pull("5") == "{sample(5, 1, 1).lines()}END\n"
-    expect push([sample(5, 2, 2)]) == "REFUSED 5 storage unavailable\n"
-  })
-}
-
-test "a set that a crash left unsynced isn't served until the disk has room to make it safe" {
-  with_relay(() => {
-    set_disk_fault(:slow(5s))
-    expect write_bytes("cut off", push_request([sample(5, 1, 1)]), 500ms).bytes() == ""
-    kill()
-    set_disk_fault(:full)
-    start([])
-    expect pull("5") == "ERROR unavailable\n"
-
-    set_disk_fault(:ok)
-    wait(1m)
-    expect pull("5") == "{sample(5, 1, 1).lines()}END\n"
-  })
-}
-
-test "nobody hears of a set before it's on disk" {
-  with_relay(() => {
-    set = sample(5, 1, 1)
-    set_disk_fault(:slow(5s))
-    for i, request in [push_request([set]), push_request([set]), "PULL 5\n", "SINCE 0\n"] {
-      expect write_bytes("client-{i}", request, 500ms).bytes() == ""
-    }
-
-    expect send("client-0", "") == "STORED 5\n"
-    expect send("client-1", "") == "REFUSED 5 epoch,element-number not-advanced\n"
-    expect send("client-2", "") == "{set.lines()}END\n"
-    expect split_point(send("client-3", "")).0 == "{set.lines()}END\n"
-  })
-}
-
-// This runs many times, with a crash, a power loss, a full disk or a failed sync at each step.
-test "whatever fails, a set that was acknowledged or served is kept, and a refused one isn't" {
-  with_relay(() => {
-    (older, newer) = (sample(5, 1, 1), sample(5, 2, 2))
-    expect push([older]) == "STORED 5\n"
-    point = since("0").point()
-    (reply, seen) = simulate(() => tasks.all(() => push([newer]), () => since(point).text))
-
-    wait(1m)
-    held = since("0").text
-    is_kept = held == "{newer.lines()}END\n"
-    expect since(point).text == if is_kept { held } else { "END\n" }
-    expect is_kept or held == "{older.lines()}END\n"
-    if reply.starts_with("STORED") or seen.contains(newer.line_1()) { expect is_kept }
-    if reply.starts_with("REFUSED") { expect not is_kept }
-
-    restart(:power_cut)
-    expect since("0").text == held
-  })
-}
-
-test "whatever fails during a checkpoint, the same sets are held afterwards" {
-  with_relay(() => {
-    (other, newer) = (sample(6, 1, 1), sample(5, 2, 2))
-    _ = push([sample(5, 1, 1), other, newer])
-    point = since("0").point()
-    simulate(() => wait(2h, jumps: 4))
-
-    restart(:power_cut)
-    expect since(point).text == "END\n"
-    expect since("0").text == "{lines_of([other, newer])}END\n"
-  })
-}
-
-test "sets that are pushed while a checkpoint is being written are kept" {
-  with_relay(() => {
-    // The log makes a checkpoint five minutes after this, and each of its steps takes a while.
-    originals = sets_for(from_to(1, 1_000))
-    _ = push(originals)
-    _ = push([sample(1, 2, 2)])
-    set_disk_fault(:slow(2s))
-
-    var updates: List<Sample> = [sample(1, 2, 2)]
-    while scenarios.count_files_containing(originals[0].line_1()) > 0 {
-      updates.push(sample(updates.size + 1, 2, 2))
-      expect push(updates.last_items(1)) == "STORED {updates.size}\n"
-    }
-
-    set_disk_fault(:ok)
-    restart(each(Stop.all))
-    expect since("0").text == "{lines_of(originals[updates.size..] + updates)}END\n"
-  })
-}
-
-// ## Damaged data
-
-const twenty_sets: List<Sample> = sets_for(from_to(101, 120))
-
-test "after SIGTERM, a changed byte in any set or a log that's cut short gives exit code 4" {
-  with_relay(() => {
-    store_one_by_one(twenty_sets)
-    send_sigterm()
-    damage(line_of(twenty_sets[each(0, 10, 19)]), each(:changed_byte, :cut_off))
-    expect exit_code_of_a_start() == 4
-  })
-}
-
-test "after SIGTERM, a log whose two files are both empty gives exit code 4" {
-  with_relay(() => {
-    store_one_by_one(twenty_sets)
-    if each(false, true) { wait(2h) }  // Then the log is only a checkpoint.
-    send_sigterm()
-    damage_both_files(:cut_off)
-    expect exit_code_of_a_start() == 4
-  })
-}
-
-// Loses both of the log's files, and expects each start to exit with 4 and change nothing.
-fn expect_refused_after(loss: Damage) {
-  damage_both_files(loss)
-  files = back_up()
-  for _ in 0..2 { expect exit_code_of_a_start() == 4 and back_up() == files }
-}
-
-test "after a crash just as the first set is acknowledged, a lost log gives exit code 4" {
-  with_relay_in_january(() => {
-    // The bad request closes the connection, so the scene doesn't wait for more of the reply.
-    expect call("tracker", "{push_request([sample(7, 1, 1)])}BYE\n")
-      == "STORED 7\nERROR bad-request\n"
-    if each(false, true) { power_loss() } else { kill() }
-    expect_refused_after(each(:cut_off, :removed))
-
-    empty_the_folder()
-    start([])
-    expect pull("7") == "NONE 7\nEND\n"
-  })
-}
-
-// An earlier build left no mark unless it was stopped by SIGTERM.
-fn stop_and_put_unmarked(folder: [(Str, [u8])]) {
-  stop_and_put(folder)
-  for name in ["has-sets", "sets.end"] { scenarios.remove_file("data/{name}") }
-}
-
-test "an earlier build's log isn't taken for a new one, once its sets have been served" {
-  with_relay(() => {
-    stop_and_put_unmarked(old_999_sets)
-    start([])
-    if each(true, false) { expect pull("7") == "{sample(7, 1, 1).lines()}END\n" }
-    if each(false, true) { power_loss() } else { kill() }
-    expect_refused_after(each(:cut_off, :removed))
-  })
-}
-
-test "an earlier build's sets are marked and served even if the disk is full" {
-  with_relay(() => {
-    stop_and_put_unmarked(three_old_sets)
-    set_disk_fault(:full)
-    start([])
-    expect pull("1") == "{sample(1, 1, 1).lines()}END\n"
-    kill()
-    set_disk_fault(:ok)
-    expect_refused_after(:cut_off)
-  })
-}
-
-test "whatever fails during the first push, the relay starts again, and guards any set it showed" {
-  with_relay(() => {
-    set = sample(5, 1, 1)
-    (first, second, pulled) = simulate(
-      () => tasks.all(
-        () => push([set]),
-        () => call("other tracker", push_request([set])),
-        () => pull("5"),
-      )
-    )
-
-    power_loss()
-    files = back_up()
-    was_shown = [first, second].any(reply => reply.contains("STORED") or reply.contains("advanced"))
-      or pulled.contains(set.line_1())
-    if was_shown { expect_refused_after(:cut_off) }
-
-    restore(files)
-    start([])
-    held = pull("5")
-    expect held == "{set.lines()}END\n" or (held == "NONE 5\nEND\n" and not was_shown)
-  })
-}
-
-test "a relay that crashes before any push starts again, even without its log" {
-  with_relay_in_january(() => {
-    expect pull("7") == "NONE 7\nEND\n"
-    if each(false, true) { power_loss() } else { kill() }
-    if each(false, true) { damage_both_files(:cut_off) }
-    start([])
-    store(sets_for([7]))
-  })
-}
-
-test "a log that has only lost its end still starts, though that held every set" {
-  with_relay_in_january(() => {
-    store(sets_for([7]))
-    kill()
-    damage(record_of(sample(7, 1, 1)), :cut_off)
-    start([])
-    for how in Stop.all { restart(how) }
-    expect pull("7") == "NONE 7\nEND\n"
-    store(sets_for([7]))
-  })
-}
-
-test "whatever fails as it stops and starts, a sound log isn't taken for an emptied one" {
-  with_relay(() => {
-    sets = twenty_sets[..each(0, 1)]
-    store_one_by_one(sets)
-    simulate(() => {
-      restart(:terminated)
-      restart(:killed)
-    })
-
-    restart(:power_cut)
-    expect since("0").text == "{lines_of(sets)}END\n"
-  })
-}
-
-type Place = Int where 0 <= it <= 1_500
-
-test "after SIGTERM, whatever befalls the log's files, each start has every set or exits with 4" (
-  damages: [Damage?; 2],
-  places: [Place; 2],
-  has_checkpoint: Bool,
-) {
-  with_relay(() => {
-    _ = push(twenty_sets)
-    if has_checkpoint { wait(2h) }
-    send_sigterm()
-    for i, file in log_files {
-      if damages[i] is some(how) { damage(Spot { file, at: places[i] }, how) }
-    }
-
-    for _ in 0..2 {
-      before = checkpoint()
-      start([])
-      if before.exit_codes() == [4] {
-        expect damages.any(how => how is not none)
-      } else {
-        expect since("0").text == "{lines_of(twenty_sets)}END\n"
-        send_sigterm()
-      }
-    }
-  })
-}
-
-// Soon after a sync, the log notes that it was complete. A kill leaves that note in the file.
-test "after a kill at a quiet time, a changed byte in any set gives exit code 4" {
-  with_relay(() => {
-    store_one_by_one(twenty_sets)
-    wait(1s)
-    kill()
-    damage(line_of(twenty_sets[each(0, 18, 19)]), :changed_byte)
-    expect exit_code_of_a_start() == 4
-  })
-}
-
-test "after a power failure, a changed byte before the last sync gives exit code 4" {
-  with_relay(() => {
-    store_one_by_one(twenty_sets)
-    power_loss()
-    damage(line_of(twenty_sets[each(0, 18)]), :changed_byte)
-    expect exit_code_of_a_start() == 4
-  })
-}
-
-test "after a crash, any damage to a checkpoint gives exit code 4" {
-  with_relay(() => {
-    store_one_by_one(twenty_sets)
-    wait(2h)
-    kill()
-    damage(line_of(twenty_sets[each(0, 19)]), each(:changed_byte, :cut_off))
-    expect exit_code_of_a_start() == 4
-  })
-}
-
-// The next three tests show where that promise stops, as README.md describes. This damages one of
-// the twenty sets, and expects the relay to start with only those before it.
-fn expect_start_without(first_lost: Size, how: Damage) {
-  damage(line_of(twenty_sets[first_lost]), how)
-  before = checkpoint()
-  start([])
-  expect since("0").text == "{lines_of(twenty_sets[..first_lost])}END\n"
-  expect before.was_logged("sets.torn")
-}
-
-test "after a kill just as a set is acknowledged, damage to that set passes for a torn write" {
-  with_relay(() => {
-    store_one_by_one(twenty_sets[..19])
-
-    // The bad request closes the connection, so the scene doesn't wait for more of the reply.
-    reply = call("tracker", "{push_request(twenty_sets[19..])}BYE\n")
-    expect reply == "STORED 120\nERROR bad-request\n"
-    kill()
-    expect_start_without(19, :changed_byte)
-  })
-}
-
-test "after a crash, a log that's cut short passes for a torn write" {
-  with_relay(() => {
-    store_one_by_one(twenty_sets)
-    kill()
-    expect_start_without(each(9, 19), :cut_off)
-  })
-}
-
-test "after a power failure, damage can lose most of the last push, and its point with it" {
-  with_relay(() => {
-    _ = push(twenty_sets)
-    point = since("0").point()
-    power_loss()
-    expect_start_without(3, :changed_byte)
-    expect since(point).text == "UNKNOWN-POINT\n"
-    _ = push(twenty_sets)
-    expect since(point).text == "UNKNOWN-POINT\n"
   })
 }
 

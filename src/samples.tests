@@ -30,6 +30,8 @@ pub fn from_to(first: Int, last: Int) -> List<Int> {
   List.filled_by(last - first + 1, i => first + i)
 }
 
+pub const twenty_sets: List<Sample> = sets_for(from_to(101, 120))
+
 pub fn lines_of(sets: [Sample]) -> Text { sets.map(set => set.lines()).join("") }
 
 pub fn push_request(sets: [Sample]) -> Text { "PUSH {sets.size}\n{lines_of(sets)}" }

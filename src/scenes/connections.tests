@@ -1,0 +1,119 @@
+// Reading requests, and when a connection is closed. src/talk.tests has who gives way to a new
+// client.
+import server/scenarios { checkpoint, send_sigterm, set_disk_fault, write_bytes }
+import ../main { with_relay }
+import ../samples { push_request, Sample, sample }
+import ./helpers/clients { pull, push, send }
+
+with scenarios
+
+test "a bad request closes the connection, and what follows it isn't run" {
+  with_relay(() => {
+    request = each(
+      "HELLO",
+      "",
+      "PUSH",
+      "PUSH 0",
+      "PUSH 1001",
+      "push 1",
+      "PULL",
+      "PULL 5 x",
+      "SINCE",
+      "SINCE 0 0",
+      "PULL-TLE",
+      "PULL-TLE J2345",
+      "SINCE-TLE",
+      "SINCE-TLE 0 0",
+      "SINCE-TLE 0 7 J2345",
+      "SINCE nonsense x",
+      "SINCE 0 7 1000000000",
+    )
+    reply = write_bytes("stranger", "{request}\n{push_request([sample(5, 1, 1)])}", 1s)
+    expect reply.bytes() == "ERROR bad-request\n" and reply.is_closed()
+    expect push([sample(5, 1, 1)]) == "STORED 5\n"
+  })
+}
+
+test "a push that's cut off, or has a line that's too long, stores none of its sets" {
+  with_relay(() => {
+    first_half = "PUSH 2\n{sample(5, 1, 1).lines()}"
+    expect write_bytes("cut off", first_half, 1s).bytes() == ""
+    scenarios.close("cut off")
+
+    earlier_line = each("", "{sample(6, 1, 1).line_1()}\n")  // So either line of a set is too long.
+    reply = write_bytes("wordy", "{first_half}{earlier_line}{"1".repeat(257)}\n", 1s)
+    expect reply.bytes() == "ERROR line-too-long\n" and reply.is_closed()
+    expect push([sample(5, 1, 1)]) == "STORED 5\n"
+  })
+}
+
+test "requests that are sent together are answered in order, each as soon as it can be" {
+  with_relay(() => {
+    set = sample(5, 1, 1)
+    set_disk_fault(:slow(5s))
+    expect write_bytes("client", "PULL 5\n{push_request([set])}", 1s).bytes() == "NONE 5\nEND\n"
+    expect send("client", "PULL 5\n") == "STORED 5\n{set.lines()}END\n"
+  })
+}
+
+// Listens for this long, and returns whether the relay has closed the connection by then.
+fn closes_within(connection: Str, time: Duration) -> Bool {
+  reply = write_bytes(connection, "", time)
+  expect reply.bytes() == ""
+  reply.is_closed()
+}
+
+test "a connection is closed after 10 minutes of silence, counted from its last request" {
+  with_relay(() => {
+    for _ in 0..2 {
+      expect send("station", "PULL 5\n") == "NONE 5\nEND\n"
+      expect not closes_within("station", 9m + 58s)
+    }
+
+    expect closes_within("station", 4s)
+  })
+}
+
+test "a connection that never asks is closed after 10 minutes too" {
+  with_relay(() => {
+    expect not closes_within("station", 9m + 58s)
+    expect closes_within("station", 4s)
+  })
+}
+
+// Sends a push a piece at a time, 15 seconds apart, and holds back its last line.
+fn trickle_for_45_seconds(set: Sample) {
+  expect send("tracker", "PULL 5\n") == "NONE 5\nEND\n"
+  for piece in ["PUSH", " 1\n", "{set.line_1()}\n"] {
+    reply = write_bytes("tracker", piece, 15s)
+    expect reply.bytes() == "" and not reply.is_closed()
+  }
+}
+
+test "a request may take nearly a minute to arrive" {
+  with_relay(() => {
+    trickle_for_45_seconds(sample(5, 1, 1))
+    expect not closes_within("tracker", 13s)
+    expect send("tracker", "{sample(5, 1, 1).line_2()}\n") == "STORED 5\n"
+  })
+}
+
+test "a request that takes over a minute closes the connection, though its bytes keep coming" {
+  with_relay(() => {
+    trickle_for_45_seconds(sample(5, 1, 1))
+    expect not write_bytes("tracker", "2 5", 13s).is_closed()
+    expect closes_within("tracker", 4s)
+    expect pull("5") == "NONE 5\nEND\n"
+  })
+}
+
+test "a shutdown doesn't wait for an idle client" {
+  with_relay(() => {
+    expect send("tracker", push_request([sample(5, 1, 1)])) == "STORED 5\n"
+    expect not closes_within("yet to ask", 100ms)
+    before = checkpoint()
+    send_sigterm()
+    expect before.exit_codes() == [0]
+    expect checkpoint().at - before.at < 1000
+  })
+}

@@ -36,6 +36,9 @@ pub fn lines_of(sets: [Sample]) -> Text { sets.map(set => set.lines()).join("") 
 
 pub fn push_request(sets: [Sample]) -> Text { "PUSH {sets.size}\n{lines_of(sets)}" }
 
+// Satellite 7's first set, for the tests that go by its very bytes.
+pub const first_of_7 = "1 7 2026-01-01T00:00:00Z 1 3\n2 7 x 9\n"
+
 // A standard set.
 pub data Tle { line_1: Text, line_2: Text }
 

@@ -1,9 +1,10 @@
 // Reading requests, and when a connection is closed. src/talk.tests has who gives way to a new
 // client.
+import net
 import server/scenarios { checkpoint, send_sigterm, set_disk_fault, write_bytes }
-import ../main { with_relay }
-import ../samples { push_request, Sample, sample }
-import ./helpers/clients { pull, push, send }
+import ../main { with_relay, with_relay_in_january }
+import ../samples { first_of_7, push_request, Sample, sample }
+import ./helpers/clients { call, pull, push, send }
 
 with scenarios
 
@@ -44,6 +45,39 @@ test "a push that's cut off, or has a line that's too long, stores none of its s
     reply = write_bytes("wordy", "{first_half}{earlier_line}{"1".repeat(257)}\n", 1s)
     expect reply.bytes() == "ERROR line-too-long\n" and reply.is_closed()
     expect push([sample(5, 1, 1)]) == "STORED 5\n"
+  })
+}
+
+test "a push whose last line has no ending isn't stored, though what came before it is answered" {
+  with_relay_in_january(() => {
+    // A scene's own connections can't close just their sending side.
+    client = net.connect("127.0.0.1", scenarios.port)
+    expect Net.write(client, "PULL 7\nPUSH 1\n{first_of_7.trim_suffix("\n")}") is :sent
+    _ = Net.shutdown(client)
+    var reply = List<u8>()
+    while Net.read(client, edit reply, 100) is :ok(_) {}
+    expect reply == "NONE 7\nEND\n"
+    expect pull("7") == "NONE 7\nEND\n"
+  })
+}
+
+test "a set's line may have 256 bytes and no more, whatever its ending" {
+  with_relay_in_january(() => {
+    ending = each("\n", "\r\n")
+    (too_long, longest) =
+      (first_of_7.replace("x", "x".repeat(251)), first_of_7.replace("x", "x".repeat(250)))
+    expect longest.lines()[1].size == 256
+    expect call("tracker", "PUSH 1\n{too_long}".replace("\n", ending)) == "ERROR line-too-long\n"
+    expect call("tracker", "PUSH 1\n{longest}".replace("\n", ending)) == "STORED 7\n"
+    expect call("station", "PULL 7{ending}") == "{longest}END\n"
+  })
+}
+
+test "a request's first line may have 16,384 bytes and no more, whatever its ending" {
+  with_relay_in_january(() => {
+    ending = each("\n", "\r\n")
+    expect call("station", "PULL{" ".repeat(16_379)}8{ending}") == "NONE 8\nEND\n"
+    expect call("station", "PULL{" ".repeat(16_380)}8{ending}") == "ERROR line-too-long\n"
   })
 }
 

@@ -2,11 +2,11 @@
 import tasks
 import server/scenarios { kill, power_loss, send_sigterm, set_disk_fault, start, wait }
 import ../main { with_relay, with_relay_in_january }
-import ../samples { lines_of, push_request, sample, sets_for, twenty_sets }
+import ../samples { first_of_7, lines_of, push_request, sample, sets_for, twenty_sets }
 import ./helpers/clients { call, pull, push, since, store, store_one_by_one }
 import ./helpers/folder {
   back_up, Damage, damage, damage_both_files, empty_the_folder, old_999_sets, record_of, restore,
-  stop_and_put, three_old_sets,
+  Spot, stop_and_put, three_old_sets,
 }
 import ./helpers/machine { exit_code_of_a_start, restart, Stop }
 
@@ -40,6 +40,27 @@ test "after a crash just as the first set is acknowledged, a lost log gives exit
     empty_the_folder()
     start([])
     expect pull("7") == "NONE 7\nEND\n"
+  })
+}
+
+fn store_7_and_lose(file: Str) {
+  expect call("tracker", "PUSH 1\n{first_of_7}") == "STORED 7\n"
+  kill()
+  damage(Spot { file }, each(:cut_off, :removed))
+}
+
+test "after a kill, losing only the file that has no sets does no harm" {
+  with_relay_in_january(() => {
+    store_7_and_lose("data/sets.1")
+    start([])
+    expect pull("7") == "{first_of_7}END\n"
+  })
+}
+
+test "after a kill, losing only the file that has the sets gives exit code 4 at each start" {
+  with_relay_in_january(() => {
+    store_7_and_lose("data/sets.0")
+    for _ in 0..2 { expect exit_code_of_a_start() == 4 }
   })
 }
 

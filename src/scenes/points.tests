@@ -3,7 +3,7 @@ import server/scenarios { checkpoint, kill, move_clock, send_sigterm, start, wai
 import ../main { with_relay, with_relay_in_january }
 import ../model
 import ../samples { from_to, lines_of, Sample, sample, sets_for }
-import ./helpers/clients { push, since, store, store_one_by_one }
+import ./helpers/clients { call, push, since, store, store_one_by_one }
 import ./helpers/folder {
   back_up, damage, empty_the_folder, record_of, restore, stop_and_back_up, stop_and_restore,
 }
@@ -12,6 +12,19 @@ import ./helpers/machine { restart, Stop }
 with scenarios
 
 // ## Pages
+
+test "a relay with no sets gives the point 0, even after a refused push" {
+  with_relay_in_january(() => {
+    for answer in [since("0"), since("00"), since("0 7", :tle)] {
+      expect answer.text == "END\n" and answer.point() == "0"
+    }
+
+    expect call("tracker", "PUSH 1\n1 7 2026-01-01T00:00:00Z 1 4\n2 7 x 9\n")
+      == "REFUSED 7 check-digit-1 invalid\n"
+    answer = since("0")
+    expect answer.text == "END\n" and answer.point() == "0"
+  })
+}
 
 test "a station is given the freshest of each set that changed after its point" {
   with_relay(() => {

@@ -1,8 +1,8 @@
 // Which sets are stored, and what a tracker and the log are told of the others.
 import server/scenarios { checkpoint }
-import ../main { with_relay }
+import ../main { with_relay, with_relay_in_january }
 import ../samples { sample, with_check_digit }
-import ./helpers/clients { pull, push, send }
+import ./helpers/clients { call, pull, push, send }
 import ./helpers/machine { restart, set_clock }
 
 with scenarios
@@ -62,6 +62,20 @@ test "a leap second is earlier than the second that follows it" {
 
     expect push_bodies("1 6 2016-12-31T23:59:60.7Z 1", "2 6 x") == "STORED 6\n"
     expect push_bodies("1 6 2017-01-01T00:00:00.2Z 2", "2 6 x") == "STORED 6\n"
+  })
+}
+
+test "a leap second may end June, in any time zone, but not September" {
+  with_relay_in_january(() => {
+    sets = [
+      "1 7 2026-06-30T23:59:60Z 1 5",
+      "1 7 2026-07-01T01:59:60.5+02:00 2 8",
+      "1 7 2026-07-01T00:00:00Z 3 1",
+      "1 7 2026-09-30T23:59:60Z 4 1",
+    ].map(line_1 => "{line_1}\n2 7 x 9\n")
+    expect call("tracker", "PUSH 4\n{sets.join("")}")
+      == "STORED 7\nSTORED 7\nSTORED 7\nREFUSED 7 epoch invalid\n"
+    expect pull("7") == "{sets[2]}END\n"
   })
 }
 

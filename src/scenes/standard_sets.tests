@@ -1,7 +1,7 @@
 // Pushing standard sets, and asking for sets in either form.
-import server/scenarios { checkpoint, wait }
+import server/scenarios { checkpoint, wait, write_bytes }
 import ../main { with_relay_in_january }
-import ../samples { a_in_own_form, b_in_own_form, set_a, set_b, Tle, with_check_digit }
+import ../samples { a_in_own_form, b_in_own_form, first_of_7, set_a, set_b, Tle, with_check_digit }
 import ./helpers/clients { call, pull, push_standard, since }
 import ./helpers/machine { restart, Stop }
 
@@ -111,6 +111,15 @@ test "a standard set's check digits are its lines' last characters, and are look
   })
 }
 
+test "a name line is taken for a set's first line, and the last line for a bad request" {
+  with_relay_in_january(() => {
+    reply = write_bytes("tracker", "PUSH 1\nISS (ZARYA)\n{set_a.lines()}", 1s)
+    expect reply.bytes() == "REFUSED ? check-digit-1 invalid\nERROR bad-request\n"
+    expect reply.is_closed()
+    expect pull("25544") == "NONE 25544\nEND\n"
+  })
+}
+
 test "a set in either form replaces one in the other, and the older one is never served" {
   with_relay_in_january(() => {
     expect push_standard([set_a]) == "STORED 25544\n"
@@ -138,13 +147,12 @@ test "a set in either form replaces one in the other, and the older one is never
 
 test "one push may mix both forms, and each kind of SINCE gives its own" {
   with_relay_in_january(() => {
-    other = "1 7 2026-01-01T00:00:00Z 1 3\n2 7 x 9\n"
-    expect call("tracker", "PUSH 3\n{set_a.lines()}{other}{set_b.lines()}")
+    expect call("tracker", "PUSH 3\n{set_a.lines()}{first_of_7}{set_b.lines()}")
       == "STORED 25544\nSTORED 7\nSTORED 182345\n"
     standard = since("0", :tle)
     point = standard.point()
     expect standard.text == "{set_a.lines()}NO-TLE 7\n{set_b.lines()}END\n"
-    expect since("0").text == "{a_in_own_form}{other}{b_in_own_form}END\n"
+    expect since("0").text == "{a_in_own_form}{first_of_7}{b_in_own_form}END\n"
     expect since(point).text == "END\n" and since(point).point() == point
     expect since("nonsense", :tle).text == "UNKNOWN-POINT\n"
   })

@@ -4,8 +4,8 @@ import io
 import server/config
 import server/wal
 import ./catalog { Catalog }
+import ./memory
 import ./records
-import ./relay
 
 // Replays the log into the catalog. That stops at the first satellite too many, which keeps within
 // the memory limit and leaves the folder as it was.
@@ -16,7 +16,7 @@ pub fn open_log(folder: Path, edit catalog: Catalog, max_satellites: Size) -> wa
   }) catch reason {
     if catalog.held.size <= max_satellites { fail reason }
     count = count_saved_satellites(folder)
-    needed = relay.megabytes_for(count)
+    needed = memory.megabytes_for(count)
     fail config.exit_error(
       5,
       "too little memory for the {count} satellites that are saved. Start with STET_MEMORY={needed}M or more",

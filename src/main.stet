@@ -13,7 +13,9 @@ import server/config
 import server/listener
 import server/wal
 import ./catalog { Catalog }
+import ./checkpoints
 import ./data_folder { Mark, MarkState }
+import ./memory
 import ./records
 import ./relay { Relay }
 import ./talk
@@ -69,13 +71,13 @@ fn main() {
   Options { listen: address, data } = cli.read<Options>("relay")
   config.reserve_port(address.host, address.port)  // Clients wait while the log is replayed.
 
-  max_satellites = relay.satellites_that_fit(runtime.read(:memory_limit))
+  max_satellites = memory.satellites_that_fit(runtime.read(:memory_limit))
   var catalog = Catalog.new()
   var log = data_folder.open_log(data.path(), edit catalog, max_satellites)
   with wal.Wal = edit log, Mark = MarkState.new(data.path()) {
     with Relay = relay.State.new(catalog, max_satellites, clock.random_id(Int.max_value())) {
       _ = Relay.prepare_points()  // If the disk is full, each SINCE tries again.
-      has_listened = tasks.cancel_when(() => serve(address), relay.run_log)
+      has_listened = tasks.cancel_when(() => serve(address), checkpoints.run_log)
       if not has_listened { tasks.quit(1) }
     }
   }

@@ -36,26 +36,6 @@ spec fn is_as_fresh(found: ElementSet?, set: ElementSet) -> Bool {
     and (it == set or (it.epoch > set.epoch and it.number > set.number))
 }
 
-// A satellite is never dropped and its updates are never refused, so it's given its share of the
-// memory limit in advance. The longest set takes about 700 bytes, and twice that while a checkpoint
-// holds the one that it replaced. The rest is for requests and replies.
-const memory_per_satellite = 3 << 10
-
-pub fn satellites_that_fit(memory_limit: Int?) -> Size {
-  most = 1_000_000
-  if memory_limit is some(limit) { (limit / memory_per_satellite).clamp(0, most) } else { most }
-}
-
-// The least memory limit, in whole megabytes, that has room for this many.
-pub fn megabytes_for(satellites: Size) -> Int {
-  claim if 1 <= satellites <= 1_000_000 {
-    satellites_that_fit((result - 1) << 20) < satellites <= satellites_that_fit(result << 20)
-  }
-
-  satellites.mul_div(memory_per_satellite, 1 << 20, :up)
-    else panic("that's fewer megabytes than satellites")
-}
-
 pub fn State.new(take catalog: Catalog, max_satellites: Size, run_id: RunId) -> State {
   claim identical(result.catalog, old catalog) and result.max_satellites == max_satellites
   claim result.run_id == run_id
@@ -290,44 +270,6 @@ pub fn State.snapshot(self) -> Snapshot {
   claim catalog.is_oldest_first(result.changes)
 
   @catalog.snapshot()
-}
-
-// Syncs the log and makes its checkpoints, until it's canceled.
-pub fn run_log() {
-  wal.run_writer(write_checkpoint, saved => records.decode(saved) is not none)
-}
-
-// The log adds whatever is stored from now on, so nothing may wait before the snapshot is taken.
-fn write_checkpoint(checkpoint: wal.Checkpoint) -> Bool {
-  // A checkpoint that's kept has a record of each run and set in one snapshot, in the same order.
-  claim Relay.snapshot.calls.size <= 1
-  claim before wal.Checkpoint.put(_, record) {
-    last Relay.snapshot returned snapshot
-      and entry_at(snapshot, wal.Checkpoint.put.calls.size) is some(entry)
-      and records.is_record_of(record, entry)
-  }
-
-  claim if result {
-    last Relay.snapshot returned snapshot
-      and wal.Checkpoint.put.calls.size == snapshot.runs.size + snapshot.changes.size
-  }
-
-  claim before Relay.snapshot() { wal.Checkpoint.yield_now never called }
-  claim never uses tasks except [wal.Checkpoint.yield_now]
-
-  Snapshot { runs, changes } = Relay.snapshot()
-  for run in runs { checkpoint.put(records.encode(:run(run))) }
-  for at, change in changes {
-    checkpoint.put(records.encode(:change(change)))
-    if at % 1_000 == 0 and not checkpoint.yield_now() { return false }
-  }
-
-  true
-}
-
-spec fn entry_at(snapshot: Snapshot, at: Int) -> records.Entry? {
-  if snapshot.runs.get(at) is some(run) { return :run(run) }
-  :change(try snapshot.changes.get(at - snapshot.runs.size))
 }
 
 // Whether the log was found to be on disk, up to what was then its end.

@@ -3,6 +3,7 @@
 import server/scenarios { write_bytes }
 import server/wal
 import ./catalog { Catalog }
+import ./checkpoints
 import ./data_folder { Mark, MarkState }
 import ./samples { push_request, sample }
 
@@ -14,7 +15,7 @@ fn small_relay(max_per_address: Int?) -> u8 {
   var log = wal.open("data", "sets", _ => true) catch _ { return 1 }
   with wal.Wal = edit log, Mark = MarkState.new("data") {
     with Relay = relay.State.new(Catalog.new(), max_satellites: places, run_id: 7) {
-      _ = tasks.cancel_when(() => serve(max_per_address), relay.run_log)
+      _ = tasks.cancel_when(() => serve(max_per_address), checkpoints.run_log)
     }
   }
 

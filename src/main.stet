@@ -14,10 +14,12 @@ import server/listener
 import server/wal
 import ./catalog { Catalog }
 import ./checkpoints
-import ./data_folder { Mark, MarkState }
+import ./data_folder
+import ./mark { Mark, MarkState }
 import ./memory
 import ./records
 import ./relay { Relay }
+import ./syncing
 import ./talk
 
 data Options is cli.Cli {
@@ -38,7 +40,7 @@ claim before listener.Connection.send(_, sent) inside talk.handle_connection {
     or sent == "ERROR unavailable\n"
     or (last talk.carry_out returned answer
       and sent == answer
-      and after talk.carry_out returned _ { relay.has_synced() })
+      and after talk.carry_out returned _ { syncing.has_synced() })
 }
 
 // Nobody hears from a relay with sets until its folder is marked as having them, so that a lost log
@@ -47,11 +49,11 @@ claim before listener.Connection.send(_, sent) inside talk.handle_connection {
   sent == "ERROR bad-request\n"
     or sent == "ERROR unavailable\n"
     or after talk.carry_out returned _ {
-      (relay.State.has_sets returned false) or (data_folder.mark_as_having_sets returned _)
+      (relay.State.has_sets returned false) or (mark.save returned _)
     }
 }
 
-claim never uses Mark.note_saved except [data_folder.mark_as_having_sets]
+claim never uses Mark.note_saved except [mark.save]
 
 claim never uses network.io except [
   config.reserve_port,
@@ -88,8 +90,9 @@ fn serve(address: net.Address) -> Bool {
   // the log growing.
   while wal.is_checkpoint_due() and tasks.sleep(10ms) is :woke {}
 
-  // This marks an earlier build's folder. If the disk fails, each reply tries again.
-  _ = relay.make_safe()
+  // A folder may have sets and no has-sets, after a crash or an upgrade. This saves it without
+  // waiting for a request. If the disk fails, each reply tries again.
+  _ = syncing.make_safe()
 
   listener.serve(
     address.host,

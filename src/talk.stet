@@ -6,6 +6,7 @@ import server/listener
 import ./element_set
 import ./protocol { Outcome, Request, SetCount }
 import ./relay { Relay }
+import ./syncing
 
 // This has room for the most satellites that a request may name.
 const max_request_size = 16 << 10
@@ -35,7 +36,7 @@ pub fn handle_connection(edit connection: listener.Connection) {
     }
 
     unsaved = carry_out(edit connection, request)
-    reply = relay.once_saved(unsaved) else return connection.send("ERROR unavailable\n")
+    reply = syncing.once_saved(unsaved) else return connection.send("ERROR unavailable\n")
     connection.send(reply)
 
     // Otherwise it would be held back while the next request waits for the disk.

@@ -4,7 +4,7 @@ import server/scenarios { write_bytes }
 import server/wal
 import ./catalog { Catalog }
 import ./checkpoints
-import ./data_folder { Mark, MarkState }
+import ./mark { Mark, MarkState }
 import ./samples { push_request, sample }
 
 with scenarios

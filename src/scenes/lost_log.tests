@@ -124,7 +124,7 @@ test "whatever fails as it stops and starts, a sound log isn't taken for an empt
   })
 }
 
-// An earlier build left no mark unless it was stopped by SIGTERM.
+// Some earlier builds saved no has-sets, and others only when they were stopped by SIGTERM.
 fn stop_and_put_unmarked(folder: [(Str, [u8])]) {
   stop_and_put(folder)
   for name in ["has-sets", "sets.end"] { scenarios.remove_file("data/{name}") }

@@ -1,5 +1,6 @@
 // The freshest set for each satellite, the rule for replacing one, and the order they came in.
 import sorted
+import ./before_runs
 import ./element_set { ElementSet, Satellite }
 import ./scope { in_order, ListId, Scope }
 
@@ -48,20 +49,28 @@ pub type Catalog {
   claim @by_position.is_valid()
   claim every satellite, change in @held { @by_position.get(change.position) == satellite }
   claim every entry in @by_position.entries() { @held.get(entry.value)?.position == entry.key }
-  // No satellite is ever dropped, or moved back to an older orbit, except as an early build's log
-  // is replayed. A push begins a run before it stores anything.
+  // No satellite is ever dropped, or moved back to an older orbit, except as a log from before
+  // runs were saved is replayed. A push begins a run before it stores anything.
   claim every method {
     every satellite: Satellite {
       if (old self).freshest(satellite) is some(was) {
         @freshest(satellite) is some(now)
           and (now == was
             or (now.epoch > was.epoch and now.number > was.number)
-            or ((old @runs).is_empty() and advanced_in_early_builds(was, now)))
+            or ((old self).is_before_runs() and before_runs.could_replace(was, now)))
       }
     }
   }
 
 pub fn Catalog.new() -> Catalog { Catalog {} }
+
+// Whether no run has been saved yet. A push begins one before it stores anything, so any set that's
+// held or replayed until then is from the age that before_runs.stet describes.
+pub fn Catalog.is_before_runs(self) -> Bool {
+  claim result == (@runs.size == 0)
+
+  @runs.is_empty()
+}
 
 // Whether this is the earlier catalog with that change stored in it, and nothing else different.
 pub spec fn Catalog.is_after(self, earlier: Catalog, change: Change) -> Bool {
@@ -76,30 +85,24 @@ pub spec fn Catalog.has_begun(self, earlier: Catalog, run: Run) -> Bool {
   @runs == earlier.runs + [run] and identical(@held, earlier.held) and @latest == earlier.latest
 }
 
-// The first builds took a leap second for the second after it. They saved no runs.
-spec fn advanced_in_early_builds(was: ElementSet, now: ElementSet) -> Bool {
-  now.number > was.number
-    and (now.epoch.seconds - was.epoch.seconds) * 1_000_000 > was.epoch.micros - now.epoch.micros
-}
-
 pub spec fn Catalog.may_store(self, change: Change) -> Bool {
   change.position > @latest
     and (@staleness(change.set) is none
-      or (@runs.is_empty()
+      or (@is_before_runs()
         and @freshest(change.set.satellite) is some(held)
-        and advanced_in_early_builds(held, change.set)))
+        and before_runs.could_replace(held, change.set)))
 }
 
-// Whether this build or an earlier one could have stored this next.
+// Whether any build could have stored this next.
 pub fn Catalog.can_replay(self, change: Change) -> Bool {
   claim result == @may_store(change)
 
   if change.position <= @latest { return false }
   stale = @staleness(change.set) else return true
   stale is :epoch
-    and @runs.is_empty()
+    and @is_before_runs()
     and @freshest(change.set.satellite) is some(held)
-    and change.set.epoch.posix_micros() > held.epoch.posix_micros()
+    and before_runs.seemed_later(change.set.epoch, held.epoch)
 }
 
 pub fn Catalog.freshest(self, satellite: Satellite) -> read ElementSet? {

@@ -35,9 +35,6 @@ pub data Epoch { seconds: Int, micros: Int }
 
 Epoch is Ordered
 
-// This takes a leap second for the second after it.
-pub fn Epoch.posix_micros(self) -> i128 { i128(@seconds) * 1_000_000 + @micros }
-
 // Only `parse` makes one of these.
 pub type ElementSet {
   pub readonly satellite: Satellite,
@@ -83,8 +80,8 @@ pub spec fn is_in_own_form(line_1: [u8], line_2: [u8]) -> Bool {
     and number_in(line_1) is not none
 }
 
-// So every set that an earlier build saved is still read as it was, and a station that's sent the
-// relay's own form can't take it for the other.
+// So every set that was saved before standard sets is still read as it was, and a station that's
+// sent the relay's own form can't take it for the other.
 pub proof fn forms_never_overlap(line_1: [u8], line_2: [u8]) {
   require is_in_own_form(line_1, line_2)
   claim not tle.is_marked_standard(line_1)

@@ -83,7 +83,7 @@ test epoch_in_utc {
   "2027-01-07 08:15:30Z"      => none
 }
 
-// Otherwise a set that an earlier build saved could stop the relay from starting.
+// Otherwise a set that was saved before standard sets could stop the relay from starting.
 test "a set in the relay's own form is never taken for a standard one, whatever is in column 8" {
   (indent, satellite) = (" ".repeat(each(0..8)), "9".repeat(each(1..=9)))
   line_1 = with_check_digit("{indent}1 {satellite} 2027-01-07T08:15:30Z 1")

@@ -50,8 +50,8 @@ test "a record that breaks a rule isn't replayed" {
   expect replay(edit catalog, record(8, next))
 }
 
-// Times around a leap second, with their order on a clock, and as the first builds took them.
-table Time    | spelling: Str               | on_clock: Int | at_first: Int {
+// Times around a leap second, with their order on a clock, and if it's taken for the next second.
+table Time    | spelling: Str               | on_clock: Int | without_leap: Int {
   before      | "2016-12-31T23:59:59.9Z"    | 0             | 0
   leap_begins | "2016-12-31T23:59:60Z"      | 1             | 1
   in_leap     | "2016-12-31T15:59:60.5-08"  | 2             | 3
@@ -72,13 +72,13 @@ fn Saved.line_1(self) -> Text {
 
 // Before runs were saved, some builds used one order and some the other.
 test "a record is replayed exactly if some build could have stored it there" (
-  before_runs: List<Saved>,
-  since_runs: List<Saved>,
+  without_a_run: List<Saved>,
+  in_a_run: List<Saved>,
 ) {
   var catalog = Catalog.new(), held = List<Saved>()
-  for i, set in before_runs + since_runs {
-    is_early = i < before_runs.size
-    if i == before_runs.size {
+  for i, set in without_a_run + in_a_run {
+    is_before_runs = i < without_a_run.size
+    if i == without_a_run.size {
       expect replay(edit catalog, encode(:run(Run { id: 7, first: 1 })))
     }
 
@@ -86,10 +86,10 @@ test "a record is replayed exactly if some build could have stored it there" (
       was => was.satellite != set.satellite
         or (set.number > was.number
           and (set.time.on_clock > was.time.on_clock
-            or (is_early and set.time.at_first > was.time.at_first)))
+            or (is_before_runs and set.time.without_leap > was.time.without_leap)))
     )
     (position, line_1, line_2) = (i + 1, set.line_1(), with_check_digit("2 {set.satellite} x"))
-    saved = if is_early {
+    saved = if is_before_runs {
       bytes.encode(RecordV1 { position, line_1, line_2 })
     } else {
       bytes.encode(Record { position, event: :stored(line_1, line_2) })

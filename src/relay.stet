@@ -7,7 +7,14 @@ import ./element_set { ElementSet, Epoch, Field, Satellite }
 import ./records
 import ./scope { Scope }
 
-pub shared port Relay = State { push, pull, prepare_points, changes_after, has_sets, snapshot }
+pub shared port Relay = State {
+  push,
+  pull,
+  adopt_sets_from_before_runs,
+  changes_after,
+  has_sets,
+  snapshot,
+}
 
 pub type State {
   catalog: Catalog,
@@ -161,7 +168,7 @@ fn State.begin_run(edit self) {
   }
 
   if @catalog.run_at(@next_position()) == @run_id { return }
-  run = Run { id: @run_id, first: if @catalog.runs.is_empty() { 1 } else { @next_position() } }
+  run = Run { id: @run_id, first: if @catalog.is_before_runs() { 1 } else { @next_position() } }
   _ = wal.write(records.encode(:run(run)))
   @catalog.begin(run)
 }
@@ -187,7 +194,7 @@ pub fn State.pull(self, satellites: [Satellite]) -> List<ElementSet?> {
 
 // Sets from before runs were saved have no points until a run has taken them. This returns false if
 // the log can't record that, since a point that was given then wouldn't last through a restart.
-pub fn State.prepare_points(edit self) -> Bool {
+pub fn State.adopt_sets_from_before_runs(edit self) -> Bool {
   if @catalog.point_at(@catalog.latest) is not none { return true }
   @begin_run() catch reason {
     logging.error("can't save the start of this run", [("reason", "{reason}")])
@@ -255,8 +262,8 @@ pub fn State.changes_after(self, since: Point, scope: Scope, max_changes: PageSi
   if is_for_other_list and @catalog.would_skip_any(scope, position) { return none }
 
   page = @catalog.page_for(scope, position, max_changes)
-  next =
-    @catalog.point_at(page.until, list_id) else panic("`prepare_points` has given every set a run")
+  next = @catalog.point_at(page.until, list_id)
+    else panic("`adopt_sets_from_before_runs` has given every set a run")
   News { page, next }
 }
 

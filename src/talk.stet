@@ -31,7 +31,7 @@ pub fn handle_connection(edit connection: listener.Connection) {
 
     // After a bad request there's no telling where the next one begins, so the connection ends.
     request = protocol.parse_request(line) else return connection.send("ERROR bad-request\n")
-    if request is :since(some(_), _, _) and not Relay.prepare_points() {
+    if request is :since(some(_), _, _) and not Relay.adopt_sets_from_before_runs() {
       return connection.send("ERROR unavailable\n")
     }
 

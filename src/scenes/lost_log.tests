@@ -130,7 +130,7 @@ fn stop_and_put_unmarked(folder: [(Str, [u8])]) {
   for name in ["has-sets", "sets.end"] { scenarios.remove_file("data/{name}") }
 }
 
-test "an earlier build's log isn't taken for a new one, once its sets have been served" {
+test "an unmarked log isn't taken for a new one, once its sets have been served" {
   with_relay(() => {
     stop_and_put_unmarked(old_999_sets)
     start([])
@@ -140,7 +140,7 @@ test "an earlier build's log isn't taken for a new one, once its sets have been 
   })
 }
 
-test "an earlier build's sets are marked and served even if the disk is full" {
+test "an unmarked folder's sets are marked and served even if the disk is full" {
   with_relay(() => {
     stop_and_put_unmarked(three_old_sets)
     set_disk_fault(:full)

@@ -13,7 +13,7 @@ with scenarios
 
 // ## From before runs were saved
 
-test "old data opens with its sets in the same order, and goes on from them" {
+test "data from before runs opens with its sets in the same order, and goes on from them" {
   with_relay(() => {
     start_on(three_old_sets)
     expect since("0").text == "{lines_of(sets_for([1, 2, 3]))}END\n"
@@ -28,14 +28,15 @@ test "old data opens with its sets in the same order, and goes on from them" {
   })
 }
 
-test "old data opens with a set that would now be too far ahead" {
+test "data from before runs opens with a set that would now be too far ahead" {
   with_relay(() => {
     start_on(old_mistyped_year)
     expect pull("25544") == "1 25544 2072-01-06T00:00:00Z 10 2\n2 25544 51.64 8\nEND\n"
   })
 }
 
-// The build at 47245b9 took a leap second for the second after it, so it stored all three of these.
+// The build at 47245b9 wrote `old_leap_second`. It took a leap second for the second after it, so
+// it stored all three of these.
 const after_midnight = "1 7 2017-01-01T00:00:00.2Z 1 5\n2 7 x 9\n"
 
 const leap_and_other =
@@ -45,7 +46,7 @@ fn expect_leap_second_is_served() {
   expect pull("7 8") == "{leap_and_other}END\n" and since("0").text == "{leap_and_other}END\n"
 }
 
-test "old data opens with a set from a leap second that replaced one from the next second" {
+test "data from before runs opens with a set from a leap second that replaced one from the next second" {
   with_relay_in_january(() => {
     expect call("tracker", "PUSH 3\n{after_midnight}{leap_and_other}")
       == "STORED 7\nREFUSED 7 epoch not-advanced\nSTORED 8\n"
@@ -96,7 +97,7 @@ test "a number that was once a point is unknown, like any other word, and the co
   })
 }
 
-test "two relays that began with old data don't share their points" {
+test "two relays that began with data from before runs don't share their points" {
   with_relay(() => {
     start_on(three_old_sets)
     point = since("0").point()
@@ -105,7 +106,7 @@ test "two relays that began with old data don't share their points" {
   })
 }
 
-test "on old data and a full disk, pulls are served, and points wait until they can last" {
+test "on data from before runs and a full disk, pulls are served, and points wait until they can last" {
   with_relay(() => {
     stop_and_put(three_old_sets)
     set_disk_fault(:full)
@@ -125,7 +126,7 @@ test "on old data and a full disk, pulls are served, and points wait until they 
   })
 }
 
-test "whatever fails at the first start on old data, a point that's given goes on working" {
+test "whatever fails at the first start on data from before runs, a point that's given goes on working" {
   with_relay(() => {
     stop_and_put(three_old_sets)
     answer = simulate(() => {
@@ -142,7 +143,7 @@ test "whatever fails at the first start on old data, a point that's given goes o
 
 // ## From before standard sets and lists
 
-test "earlier data opens with its points, and NO-TLE counts toward a page" {
+test "data from before standard sets opens with its points, and NO-TLE counts toward a page" {
   with_relay_in_january(() => {
     start_on(old_999_sets)
     satellites = from_to(1, 999)

@@ -152,6 +152,9 @@ pub fn Catalog.run_at(self, position: Int) -> RunId? {
   @runs.last_where(run => run.first <= position)?.id
 }
 
+// A point names the run that stored the latest set, so none can be given while this is true.
+pub fn Catalog.has_sets_without_a_run(self) -> Bool { @latest > 0 and @run_at(@latest) is none }
+
 // Whether every set that the other catalog has stored was stored in this one too, going by what a
 // run and a position stand for.
 pub spec fn Catalog.has_history_of(self, other: Catalog) -> Bool {
@@ -171,15 +174,18 @@ pub fn Catalog.position_of(self, point: Point) -> Position? {
   if reached <= latest <= @latest and @run_at(latest) == run { reached } else { none }
 }
 
-pub fn Catalog.point_at(self, position: Position, list_id: ListId? = none) -> Point? {
+pub fn Catalog.point_at(self, position: Position, list_id: ListId?) -> Point {
+  proved require not @has_sets_without_a_run()
+
   // A list has only one page.
   proved require position == @latest or (position < @latest and list_id is none)
 
-  claim if result is some(point) { @position_of(point) == position }
-  claim if position > 0 and result is some(point) { point.list_id() == list_id }
+  claim never panics
+  claim @position_of(result) == position
+  claim if position > 0 { result.list_id() == list_id }
 
   if @latest == 0 { return :start }
-  run = try @run_at(@latest)
+  run = @run_at(@latest) else panic("the latest set has a run")
   if position < @latest { :partway(run, @latest, position) } else { :after(run, @latest, list_id) }
 }
 

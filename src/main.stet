@@ -78,7 +78,7 @@ fn main() {
   var log = data_folder.open_log(data.path(), edit catalog, max_satellites)
   with wal.Wal = edit log, Mark = MarkState.new(data.path()) {
     with Relay = relay.State.new(catalog, max_satellites, clock.random_id(Int.max_value())) {
-      _ = Relay.adopt_sets_from_before_runs()  // If the disk is full, each SINCE tries again.
+      Relay.adopt_sets_from_before_runs()  // If the disk is full, each SINCE tries again.
       has_listened = tasks.cancel_when(() => serve(address), checkpoints.run_log)
       if not has_listened { tasks.quit(1) }
     }

@@ -11,7 +11,7 @@ pub shared port Relay = State {
   push,
   pull,
   adopt_sets_from_before_runs,
-  changes_after,
+  news_since,
   has_sets,
   snapshot,
 }
@@ -192,32 +192,43 @@ pub fn State.pull(self, satellites: [Satellite]) -> List<ElementSet?> {
   satellites.map(satellite => copy @catalog.freshest(satellite))
 }
 
-// Sets from before runs were saved have no points until a run has taken them. This returns false if
-// the log can't record that, since a point that was given then wouldn't last through a restart.
-pub fn State.adopt_sets_from_before_runs(edit self) -> Bool {
-  if @catalog.point_at(@catalog.latest) is not none { return true }
+// Has this run take any such sets, so that they can have points. If the log can't record that, they
+// stay without, since a point that was given then wouldn't last through a restart.
+pub fn State.adopt_sets_from_before_runs(edit self) {
+  if not @catalog.has_sets_without_a_run() { return }
   @begin_run() catch reason {
     logging.error("can't save the start of this run", [("reason", "{reason}")])
-    return false
   }
-
-  true
 }
 
 // A page, and the point for its end.
 pub data News { page: Page, next: Point }
 
+// The sets are from before runs were saved, and the log hasn't been able to give them one.
+pub data NoPointsYet {}
+
+// Answers a SINCE. If the disk was full at the start, this is what tries the adoption again. That's
+// a call of its own so that the rest only reads, and can't end the relay by a panic.
+pub fn ask_for_news(since: Point, scope: Scope, max_changes: PageSize) -> News? {
+  Relay.adopt_sets_from_before_runs()
+  Relay.news_since(since, scope, max_changes)
+}
+
 // Returns none if the sets before the point can't be taken as seen, because it's from some other
 // history or was given for some other list.
-pub fn State.changes_after(self, since: Point, scope: Scope, max_changes: PageSize) -> News? {
-  claim (result is none) == match @catalog.position_of(since) {
-    none => true
-    some(position) => since.list_id() is some(given_for)
-      and scope.list_id() != given_for
-      and @catalog.would_skip_any(scope, position)
+pub fn State.news_since(self, since: Point, scope: Scope, max_changes: PageSize) -> News?
+    fails NoPointsYet {
+  claim fails == @catalog.has_sets_without_a_run()
+  claim if succeeds {
+    (result is none) == match @catalog.position_of(since) {
+      none => true
+      some(position) => since.list_id() is some(given_for)
+        and scope.list_id() != given_for
+        and @catalog.would_skip_any(scope, position)
+    }
   }
 
-  claim if result is some(news) {
+  claim if succeeds and result is some(news) {
     @catalog.position_of(since) is some(position)
       and news.page == match scope {
         :everything => @catalog.changes_after(position, max_changes)
@@ -228,18 +239,20 @@ pub fn State.changes_after(self, since: Point, scope: Scope, max_changes: PageSi
 
   // Whatever becomes of the data, the next point is known to exactly those catalogs that have all
   // that this one has stored. In any other, a set that's due later could be back before the point.
-  claim if result is some(news) {
+  claim if succeeds and result is some(news) {
     every other: Catalog {
       (other.position_of(news.next) is not none) == other.has_history_of(@catalog)
     }
   }
 
   // The next point is for just the satellites that were asked for.
-  claim if result is some(news) and news.page.until > 0 { news.next.list_id() == scope.list_id() }
+  claim if succeeds and result is some(news) and news.page.until > 0 {
+    news.next.list_id() == scope.list_id()
+  }
 
   // A station misses nothing. A set that it follows is sent now, or comes after its next point, or
   // came before the point that it sent, and that was for all satellites or for a list with this id.
-  claim if result is some(news) and @catalog.position_of(since) is some(position) {
+  claim if succeeds and result is some(news) and @catalog.position_of(since) is some(position) {
     every satellite, change in @catalog.held {
       not scope.has(satellite)
         or news.page.changes.has(change)
@@ -250,12 +263,13 @@ pub fn State.changes_after(self, since: Point, scope: Scope, max_changes: PageSi
   }
 
   // A station with a list pays for no other satellite, for none twice, and for no second page.
-  claim if result is some(news) and scope is :only(listed) {
+  claim if succeeds and result is some(news) and scope is :only(listed) {
     news.page.changes.all(change => listed.has(change.set.satellite))
       and news.page.changes.all_distinct(change => change.set.satellite)
       and not news.page.has_more
   }
 
+  if @catalog.has_sets_without_a_run() { fail NoPointsYet {} }
   position = try @catalog.position_of(since)
   list_id = scope.list_id()
   is_for_other_list = since.list_id() is some(given_for) and list_id != given_for
@@ -263,7 +277,6 @@ pub fn State.changes_after(self, since: Point, scope: Scope, max_changes: PageSi
 
   page = @catalog.page_for(scope, position, max_changes)
   next = @catalog.point_at(page.until, list_id)
-    else panic("`adopt_sets_from_before_runs` has given every set a run")
   News { page, next }
 }
 

@@ -65,7 +65,7 @@ data Station {
 }
 
 fn Station.ask(edit self, state: State, history: [Int], max_changes: Few) {
-  found = state.changes_after(@point, :everything, max_changes)
+  found = state.news_since(@point, :everything, max_changes)
   expect (found is none) == not history.starts_with(@stored_then)
   News { page, next } = found else {
     self = Station {}

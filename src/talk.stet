@@ -31,11 +31,10 @@ pub fn handle_connection(edit connection: listener.Connection) {
 
     // After a bad request there's no telling where the next one begins, so the connection ends.
     request = protocol.parse_request(line) else return connection.send("ERROR bad-request\n")
-    if request is :since(some(_), _, _) and not Relay.adopt_sets_from_before_runs() {
+    unsaved = carry_out(edit connection, request) catch relay.NoPointsYet {} {
       return connection.send("ERROR unavailable\n")
     }
 
-    unsaved = carry_out(edit connection, request)
     reply = syncing.once_saved(unsaved) else return connection.send("ERROR unavailable\n")
     connection.send(reply)
 
@@ -70,7 +69,7 @@ fn carry_out(edit connection: listener.Connection, request: Request) -> Text {
   }
 
   claim if succeeds and request is :since(some(point), scope, form) {
-    any Relay.changes_after(asked, asked_scope, max_changes) returned news {
+    any Relay.news_since(asked, asked_scope, max_changes) returned news {
       asked == point
         and asked_scope == scope
         and max_changes == 1_000
@@ -104,7 +103,7 @@ fn carry_out(edit connection: listener.Connection, request: Request) -> Text {
     }
     :pull(satellites, form) => protocol.pull_reply(satellites, Relay.pull(satellites), form)
     :since(some(point), scope, form) =>
-      protocol.since_reply(Relay.changes_after(point, scope, protocol.max_sets), form)
+      protocol.since_reply(relay.ask_for_news(point, scope, protocol.max_sets), form)
     :since(none, _, form) => protocol.since_reply(none, form)
   }
 }

@@ -1,7 +1,7 @@
 // The words of requests and replies, which README.md describes.
 import ./catalog { Point, Position, RunId }
+import ./conversion
 import ./element_set { ElementSet, Satellite }
-import ./own_form
 import ./relay { News, Refusal }
 import ./scope { ListId, Scope }
 import ./tle
@@ -143,7 +143,7 @@ spec fn as_sent(set: ElementSet, form: Form) -> [u8] {
   as_pushed = set.line_1.bytes + "\n" + set.line_2.bytes + "\n"
   match (form, tle.is_marked_standard(set.line_1)) {
     (:own, false) | (:standard, true) => as_pushed
-    (:own, true) => own_form.line_1_for(set) + "\n" + own_form.line_2_for(set) + "\n"
+    (:own, true) => conversion.line_1_for(set) + "\n" + conversion.line_2_for(set) + "\n"
     (:standard, false) => "NO-TLE {set.satellite}\n"
   }
 }
@@ -199,7 +199,7 @@ fn lines_of(set: ElementSet, form: Form) -> Text {
 
   if form is :standard and not set.is_standard() { return "NO-TLE {set.satellite}\n" }
   if form is :own and set.is_standard() {
-    (line_1, line_2) = own_form.convert(set)
+    (line_1, line_2) = conversion.convert(set)
     return "{line_1}\n{line_2}\n"
   }
 

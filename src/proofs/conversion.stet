@@ -1,4 +1,4 @@
-part of own_form
+part of conversion
 
 proof fn join_in_two(first: [[u8]], rest: [[u8]]) {
   require first.size > 0, rest.size > 0

@@ -1,6 +1,6 @@
 // Writes a standard set in the relay's own form. That's done each time that a station asks, so that
 // only the lines that were pushed take up memory and disk.
-part proofs/own_form
+part proofs/conversion
 
 import time
 import ./element_set { ElementSet, Epoch }

@@ -4,6 +4,7 @@ part proofs/conversion
 
 import time
 import ./element_set { ElementSet, Epoch }
+import ./own_form
 import ./tle
 
 pub spec fn line_1_for(set: ElementSet) -> [u8] {
@@ -38,10 +39,10 @@ spec fn line_of(words: [[u8]]) -> [u8] {
 // satellite, epoch, element number and elements that were pushed.
 pub proof fn both_forms_agree(set: ElementSet) {
   require tle.is_marked_standard(set.line_1)
-  claim element_set.is_in_own_form(line_1_for(set), line_2_for(set))
-  claim element_set.satellite_in(line_1_for(set)) == tle.satellite_in(set.line_1)
-  claim element_set.epoch_in(line_1_for(set)) == tle.epoch_in(set.line_1)
-  claim element_set.number_in(line_1_for(set)) == tle.number_in(set.line_1)
+  claim own_form.is_in_own_form(line_1_for(set), line_2_for(set))
+  claim own_form.satellite_in(line_1_for(set)) == tle.satellite_in(set.line_1)
+  claim own_form.epoch_in(line_1_for(set)) == tle.epoch_in(set.line_1)
+  claim own_form.number_in(line_1_for(set)) == tle.number_in(set.line_1)
   claim line_2_for(set).word_list().size == 13
     and line_2_for(set).word_list()[2..12] == tle.elements_in(set.line_1, set.line_2)
 

@@ -5,7 +5,7 @@ must not panic
 part proofs/tle
 
 import time
-import ./element_set { Epoch, Invalid, Satellite }
+import ./element_set { Epoch, Heading, Invalid, Satellite }
 
 // No set in the relay's own form has one of these letters in its first line.
 pub fn is_standard(line_1: [u8]) -> Bool {
@@ -13,9 +13,6 @@ pub fn is_standard(line_1: [u8]) -> Bool {
 
   line_1.get(7) is some('U' | 'C' | 'S')
 }
-
-// What a set is filed and judged by.
-pub data Heading { satellite: Satellite, epoch: Epoch, number: Int }
 
 pub spec fn is_marked_standard(line_1: [u8]) -> Bool {
   line_1.size >= 8 and (line_1[7] == 'U' or line_1[7] == 'C' or line_1[7] == 'S')

@@ -33,7 +33,7 @@ proof fn line_reads_back(words: [[u8]]) {
 
 proof fn epoch_reads_back(epoch: Epoch) {
   require tle.is_from_1957_to_2056(epoch)
-  claim tle.is_word(epoch_word(epoch)) and element_set.epoch_of(epoch_word(epoch)) == epoch
+  claim tle.is_word(epoch_word(epoch)) and own_form.epoch_of(epoch_word(epoch)) == epoch
 
   time.fraction_digits_give_nanos(epoch.micros * 1_000)
   time.timestamp_round_trip(epoch.seconds, zero_padded(epoch.micros * 1_000, 9)[..6], 0)

@@ -1,5 +1,7 @@
 part of element_set
 
+import time
+
 // Whether its first eight bytes are free of the letters that mark a standard set.
 spec fn has_no_mark(text: [u8]) -> Bool {
   every at in 0..min(text.size, 8) { text[at] != 'U' and text[at] != 'C' and text[at] != 'S' }

@@ -317,7 +317,9 @@ pub fn Catalog.would_skip_any(self, scope: Scope, since: Position) -> Bool {
   claim result
     == any satellite, change in @held { scope.has(satellite) and change.position <= since }
 
-  @page_for(scope, 0, 1).changes.first() is some(oldest) and oldest.position <= since
+  // If any set would be left out then the oldest would, and a page from the start begins with that.
+  first_page = @page_for(scope, since: 0, max_changes: 1)
+  first_page.changes.first() is some(oldest) and oldest.position <= since
 }
 
 pub data Snapshot { runs: List<Run>, changes: List<Change> }

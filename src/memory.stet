@@ -1,4 +1,4 @@
-// How many satellites a memory limit allows.
+// How many satellites a memory limit allows. How many connections it allows is in `talk.options`.
 
 // A satellite is never dropped and its updates are never refused, so it's given its share of the
 // memory limit in advance. The longest set takes about 700 bytes, and twice that while a checkpoint

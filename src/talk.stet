@@ -11,13 +11,25 @@ import ./syncing
 // This has room for the most satellites that a request may name.
 const max_request_size = 16 << 10
 
+// How long a connection has to be silent between requests before it gives way to a new client. The
+// listener takes this from the options only for a client that has never asked. For the others it
+// has the same five seconds built in, so changing this wouldn't change theirs.
+const gives_way_after = 5s
+
+// README.md gives this much of the memory limit for each connection. The listener lets connections
+// use only half of that limit, so each may hold half as much, which fits the largest request and
+// its reply.
+const memory_limit_per_connection = 4 << 20
+
 pub const options: listener.Options = listener.Options {
   idle_timeout: 10m,
   request_read_timeout: 60s,
+  write_timeout: 60s,
   shutdown_timeout: 4s,
   files_per_connection: 0,
-  memory_per_connection: 2 << 20,  // The largest request and its reply.
-  evict_when_full: :never,         // `wait_for_request` makes the one exception.
+  memory_per_connection: memory_limit_per_connection / 2,
+  evict_when_full: :never,  // `wait_for_request` makes the one exception.
+  first_byte_timeout_when_full: gives_way_after,
   // This turns off the listener's limit for each Internet address. No idle connection gives way to
   // a client that's over it, so a site's stations could shut out its tracker.
   behind_proxy: true,
@@ -43,7 +55,7 @@ pub fn handle_connection(edit connection: listener.Connection) {
   }
 }
 
-// After five seconds of this wait, the connection gives way if a new client needs its place. It's
+// Once this wait has lasted `gives_way_after`, a new client may take the connection's place. It's
 // safe again from the request's first byte, however slowly the rest comes.
 fn wait_for_request(edit connection: listener.Connection) {
   connection.mark_idle()  // A shutdown doesn't wait for a connection that is between requests.
@@ -53,7 +65,7 @@ fn wait_for_request(edit connection: listener.Connection) {
   connection.evict_when_full = :any_idle
   connection.fill_buffer() catch :full {
     // The listener says :full of a client that has never asked, however long it has been idle.
-    was_idle = Clock.monotonic() - began >= options.first_byte_timeout_when_full
+    was_idle = Clock.monotonic() - began >= gives_way_after
     fail if was_idle { listener.EndReason.idle } else { listener.EndReason.full }
   }
 

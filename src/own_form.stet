@@ -84,6 +84,7 @@ fn is_printable(line: [u8]) -> Bool { line.all(byte => byte is ' '..='~') }
 pub fn satellite_named_in(line_1: [u8]) -> Satellite? { parse_satellite(try line_1.words().get(1)) }
 
 fn parse_epoch(word: [u8]) -> Epoch? {
+  proved require word.is_ascii()
   claim result == epoch_of(word)
 
   timestamp = time.Timestamp.parse(try word.utf8()) catch _ { return none }

@@ -1,6 +1,8 @@
-// What the scripts use to start the built relay and talk to it.
+// What the scripts use to start the built relay and talk to it. Each script runs in an empty
+// folder, with the program's path in PROGRAM and a free port in PORT.
 import conns { Conns }
 import exec
+import io
 import net
 
 pub const sets_per_push = 1_000
@@ -8,6 +10,55 @@ pub const sets_per_push = 1_000
 pub fn check(holds: Bool, what: Str) {
   if not holds { panic("expected that {what}") }
 }
+
+// ## Starting and stopping
+
+pub fn relay_command(port: net.Port) -> exec.Command {
+  program = Env.get("PROGRAM") else panic("PROGRAM isn't set")
+  exec.any_program(program, ["--listen", "127.0.0.1:{port}", "--data", "data"])
+}
+
+// The memory limit is written as in README.md, such as "32M". With none, it's the machine's.
+fn settings_for(memory: Str?) -> List<exec.EnvVar> {
+  if memory is some(limit) { [exec.any_env("STET_MEMORY", limit)] } else { [] }
+}
+
+pub fn start_relay(port: net.Port, memory: Str?) -> exec.Child {
+  how = exec.Start { output: :pipe, error: :inherit, settings: settings_for(memory) }
+  :started(relay) = exec.start(relay_command(port), how) else panic("the relay didn't start")
+  check(Exec.stream(relay, :output)?.next() is not none, "the relay says that it's listening")
+  relay
+}
+
+pub fn stop(relay: exec.Child) {
+  check(exec.stop(relay, :term, 30s) is :exited(0), "the relay stops cleanly")
+}
+
+pub fn kill(relay: exec.Child) { _ = exec.stop(relay, :kill, 10s) }
+
+// The next relay then begins with no sets.
+pub fn stop_and_remove_data(relay: exec.Child) {
+  stop(relay)
+  io.remove_tree("data")
+}
+
+// Expects a start to exit with 5, and to say that this many satellites need so many megabytes.
+pub fn check_too_little_memory(
+  port: net.Port,
+  memory: Str,
+  count: Int,
+  needed: Int,
+  timeout: Duration,
+) {
+  ended =
+    exec.run(relay_command(port), exec.Start { settings: settings_for(memory) }, timeout: timeout)
+  check(ended.code() == 5, "the exit code is 5")
+  check(ended.unchecked_output.is_empty(), "the relay doesn't say that it's listening")
+  said = ended.error.utf8_lossy()
+  check(said.contains(" {count} ") and said.contains("={needed}M"), "it says what it needs: {said}")
+}
+
+// ## Sets
 
 pub const longest_line = 256
 
@@ -34,6 +85,8 @@ pub fn set(satellite: Int, version: Int) -> Text {
 pub fn for_a_thousand(first: Int, text: fn(Int) -> Text) -> Text {
   List.filled_by(sets_per_push, i => text(first + i)).join("")
 }
+
+// ## Requests
 
 // Sends each request on a connection of its own, all at once, and returns the replies.
 pub fn exchange(port: net.Port, requests: [Text]) -> List<Text> {
@@ -105,16 +158,4 @@ pub fn fill_until_refused(port: net.Port, line_size: Size) -> List<Int> {
   }
 
   panic("no satellite was refused")
-}
-
-pub fn relay_command(port: net.Port) -> exec.Command {
-  program = Env.get("PROGRAM") else panic("PROGRAM isn't set")
-  exec.any_program(program, ["--listen", "127.0.0.1:{port}", "--data", "data"])
-}
-
-pub fn start_relay(port: net.Port, settings: List<exec.EnvVar> = []) -> exec.Child {
-  how = exec.Start { output: :pipe, error: :inherit, settings }
-  :started(relay) = exec.start(relay_command(port), how) else panic("the relay didn't start")
-  check(Exec.stream(relay, :output)?.next() is not none, "the relay says that it's listening")
-  relay
 }

@@ -1,20 +1,19 @@
 // A relay has to go on serving every satellite that it took, whatever sets follow. This fills one
 // under each of several memory limits. Then as many clients as it allows all push and pull at once,
 // with sets of drawn sizes in a drawn order, through its checkpoints and a kill.
-import exec
-import io
 import net
 import random
 import settings
 import ./driver {
-  check, exchange, fill_until_refused, longest_line, padded_set, sets_per_push, start_relay,
+  check, exchange, fill_until_refused, kill, longest_line, padded_set, sets_per_push, start_relay,
+  stop_and_remove_data,
 }
 
-// Half of a limit is for connections, at 2 MB each.
-table Limit | setting: Literal | max_clients: Size {
-  smallest  | "16M"            | 4
-  small     | "32M"            | 8
-  medium    | "64M"            | 16
+// A limit allows one connection for each 4 MB.
+table Limit | memory: Str | max_clients: Size {
+  smallest  | "16M"       | 4
+  small     | "32M"       | 8
+  medium    | "64M"       | 16
 }
 
 data Exchange { request: Text, reply: Text }
@@ -37,9 +36,8 @@ fn check_all_answered(port: net.Port, exchanges: [Exchange], client_count: Size)
 }
 
 fn check_a_full_relay(port: net.Port, limit: Limit, first_line_size: Size) {
-  Log.line("{limit.setting}, filled with lines padded to {first_line_size} bytes")
-  memory = exec.EnvVar { name: "STET_MEMORY", value: "{limit.setting}" }
-  var rng = random.new(Int(limit) + first_line_size), relay = start_relay(port, [memory])
+  Log.line("{limit.memory}, filled with lines padded to {first_line_size} bytes")
+  var rng = random.new(Int(limit) + first_line_size), relay = start_relay(port, limit.memory)
   var satellites = fill_until_refused(port, first_line_size)
   check(satellites.size > sets_per_push, "the relay takes some satellites")
 
@@ -54,13 +52,12 @@ fn check_a_full_relay(port: net.Port, limit: Limit, first_line_size: Size) {
     check_all_answered(port, exchanges, limit.max_clients)
 
     if version == version_of_kill {
-      _ = exec.stop(relay, :kill, 10s)
-      relay = start_relay(port, [memory])
+      kill(relay)
+      relay = start_relay(port, limit.memory)
     }
   }
 
-  check(exec.stop(relay, :term, 30s) is :exited(0), "the relay stops cleanly")
-  io.remove_tree("data")
+  stop_and_remove_data(relay)
 }
 
 fn main() {

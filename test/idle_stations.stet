@@ -1,13 +1,13 @@
 // Checks who gives way when the built relay has no room for another connection.
-import exec
-import io
 import net
 import settings
 import tasks
-import ./driver { ask, check, for_a_thousand, read_page, set, start_relay, with_check_digit }
+import ./driver {
+  ask, check, for_a_thousand, read_page, set, start_relay, stop_and_remove_data, with_check_digit,
+}
 
 // README.md says that this allows 64 connections.
-const memory = exec.EnvVar { name: "STET_MEMORY", value: "256M" }
+const memory = "256M"
 const max_clients = 64
 
 fn nth_set(satellite: Int, n: Int) -> Text {
@@ -103,10 +103,9 @@ fn check_slow_reader(port: net.Port) {
 }
 
 fn on_a_new_relay<E>(port: net.Port, case: fn() fails E) {
-  relay = start_relay(port, [memory])
+  relay = start_relay(port, memory)
   case()
-  check(exec.stop(relay, :term, 30s) is :exited(0), "the relay stops cleanly")
-  io.remove_tree("data")
+  stop_and_remove_data(relay)
 }
 
 fn main() {

@@ -1,16 +1,15 @@
 // Checks the built relay under a small memory limit, which a simulated scene doesn't have. It runs
 // out of room for clients, and then for satellites, and has to go on serving those that it has.
-import exec
 import net
 import settings
 import tasks
 import ./driver {
   ask, check, fill_until_refused, for_a_thousand, latest_point, page_since, set, sets_per_push,
-  start_relay,
+  start_relay, stop,
 }
 
-// Half of the limit is for connections, at 2 MB each.
-const small_memory = exec.EnvVar { name: "STET_MEMORY", value: "32M" }
+// A limit allows one connection for each 4 MB.
+const small_memory = "32M"
 const max_clients = 8
 
 const empty_reply = "NONE 1\nEND\n"
@@ -74,8 +73,8 @@ fn check_too_many_satellites(port: net.Port) {
 
 fn main() {
   port = settings.port("PORT") else panic("PORT isn't set")
-  relay = start_relay(port, [small_memory])
+  relay = start_relay(port, small_memory)
   check_too_many_clients(port)
   check_too_many_satellites(port)
-  check(exec.stop(relay, :term, 30s) is :exited(0), "the relay stops cleanly")
+  stop(relay)
 }

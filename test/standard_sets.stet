@@ -1,13 +1,11 @@
 // Fills the built relay with standard sets, which it then has to serve in both forms after a
 // restart: as many as a small memory limit allows, and then one for every satellite that they can
 // name.
-import exec
-import io
 import net
 import settings
 import ./driver {
-  ask, check, exchange, for_a_thousand, page_since, read_page, sets_per_push, start_relay,
-  with_check_digit,
+  ask, check, exchange, for_a_thousand, kill, page_since, read_page, sets_per_push, start_relay,
+  stop_and_remove_data, with_check_digit,
 }
 
 const letters = "ABCDEFGHJKLMNPQRSTUVWXYZ"
@@ -60,25 +58,23 @@ fn check_largest_lists(port: net.Port, request: Str, lines: fn(Int) -> Text) {
   }
 }
 
-fn check_a_relay(port: net.Port, limit: Str, count: Size, is_full: Bool) {
-  memory = exec.any_env("STET_MEMORY", limit)
+fn check_a_relay(port: net.Port, memory: Str, count: Size, is_full: Bool) {
   satellites = List.filled_by(count, i => i + 1)
-  var relay = start_relay(port, [memory])
+  var relay = start_relay(port, memory)
   store(port, satellites)
   if is_full {
     reply = ask(port, "PUSH 1\n{standard_set(count + 1)}")
     check(reply == "REFUSED {count + 1} satellite no-room\n", "there's no room for one more")
   }
 
-  _ = exec.stop(relay, :kill, 10s)
-  relay = start_relay(port, [memory])
+  kill(relay)
+  relay = start_relay(port, memory)
   check_largest_pulls(port)
   check_largest_lists(port, "SINCE-TLE", standard_set)
   check_largest_lists(port, "SINCE", in_own_form)
   check_pages(port, "SINCE-TLE", satellites, standard_set)
   check_pages(port, "SINCE", satellites, in_own_form)
-  check(exec.stop(relay, :term, 30s) is :exited(0), "the relay stops cleanly")
-  io.remove_tree("data")
+  stop_and_remove_data(relay)
 }
 
 fn main() {

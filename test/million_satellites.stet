@@ -1,20 +1,18 @@
 // Checks the built relay at its full size, on real sockets and a real disk. A hundred trackers fill
 // it with a million satellites, it's killed, and a station then has to get exactly those sets.
-//
-// This runs in an empty folder, with the program's path in PROGRAM and a free port in PORT.
 import exec
 import net
 import settings
 import ./driver {
-  ask, check, exchange, for_a_thousand, page_since, read_page, relay_command, set, sets_per_push,
-  start_relay,
+  ask, check, check_too_little_memory, exchange, for_a_thousand, kill, page_since, read_page,
+  relay_command, set, sets_per_push, start_relay, stop,
 }
 
 const tracker_count = 100
 const satellite_count = 1_000_000
 
 // README.md says that this is enough for a million.
-const enough_memory = exec.EnvVar { name: "STET_MEMORY", value: "3G" }
+const enough_memory = "3G"
 
 fn fill(port: net.Port) {
   for start in 1..=satellite_count by tracker_count * sets_per_push {
@@ -74,7 +72,7 @@ fn check_largest_lists(port: net.Port) {
 
 fn main() {
   port = settings.port("PORT") else panic("PORT isn't set")
-  first_run = start_relay(port, [enough_memory])
+  first_run = start_relay(port, enough_memory)
   fill(port)
   reply = ask(port, "PUSH 2\n{set(satellite_count + 1, 1)}{set(1, 2)}")
   check(reply == "REFUSED 1000001 satellite no-room\nSTORED 1\n", "a full relay takes only updates")
@@ -82,14 +80,11 @@ fn main() {
     exec.run(relay_command(0), timeout: 60s).code() == 3,
     "a second relay finds the data in use",
   )
-  _ = exec.stop(first_run, :kill, 10s)
+  kill(first_run)
 
-  least_memory = exec.EnvVar { name: "STET_MEMORY", value: "16M" }
-  starved = exec.run(relay_command(port), exec.Start { settings: [least_memory] }, timeout: 120s)
-  check(starved.code() == 5, "a start with too little memory is refused")
-  check(starved.error.contains(" 1000000 ") and starved.error.contains("=2930M"), "it says why")
+  check_too_little_memory(port, "16M", count: 1_000_000, needed: 2_930, timeout: 120s)
 
-  second_run = start_relay(port, [enough_memory])
+  second_run = start_relay(port, enough_memory)
   check_every_set(port)
   largest_pull = "PULL{for_a_thousand(1, each => " {each.zero_pad(9)}")}\n"
   for pulled in exchange(port, List.filled(tracker_count, largest_pull)) {
@@ -97,5 +92,5 @@ fn main() {
   }
 
   check_largest_lists(port)
-  check(exec.stop(second_run, :term, 30s) is :exited(0), "the relay stops cleanly")
+  stop(second_run)
 }

@@ -4,6 +4,7 @@ import conns { Conns }
 import exec
 import io
 import net
+import tasks
 
 pub const sets_per_push = 1_000
 
@@ -71,8 +72,8 @@ fn line(body: Str, min_size: Size) -> Text {
   with_check_digit("{body.pad_end(max(min_size - 2, 0))} ")
 }
 
-// Each line is padded with spaces to `line_size`.
-pub fn padded_set(satellite: Int, version: Int, line_size: Size) -> Text {
+// A higher version advances the set. Each line is padded with spaces to `line_size`.
+pub fn padded_set(satellite: Int, version: Int, line_size: Size = 0) -> Text {
   line("1 {satellite} 2026-01-0{version}T00:00:00Z {version}", line_size)
     + line("2 {satellite} -0.{version}", line_size)
 }
@@ -85,6 +86,8 @@ pub fn set(satellite: Int, version: Int) -> Text {
 pub fn for_a_thousand(first: Int, text: fn(Int) -> Text) -> Text {
   List.filled_by(sets_per_push, i => text(first + i)).join("")
 }
+
+pub fn first_satellites(count: Size) -> List<Int> { List.filled_by(count, i => i + 1) }
 
 // ## Requests
 
@@ -116,6 +119,27 @@ pub fn exchange(port: net.Port, requests: [Text]) -> List<Text> {
 
 pub fn ask(port: net.Port, request: Text) -> Text { exchange(port, [request])[0] }
 
+// Sends on a connection that stays open.
+pub fn send(client: net.Conn, text: Str) {
+  check(Net.write(client, text) is :sent, "the request is sent")
+}
+
+// Reads this many lines, or all that come before the connection is closed.
+pub fn receive(client: net.Conn, lines: Size) -> Text {
+  var reply = List<u8>()
+  while reply.count(byte => byte == '\n') < lines
+    and tasks.limit_waits(30s, () => Net.read(client, edit reply, 64 << 10)) is :ok(_) {}
+  reply.utf8_lossy()
+}
+
+// Pushes a set for each of these satellites, and expects all to be stored.
+pub fn store(port: net.Port, satellites: [Int], set_for: fn(Int) -> Text) {
+  for batch in satellites.chunks(sets_per_push) {
+    reply = ask(port, "PUSH {batch.size}\n{batch.map(set_for).join("")}")
+    check(reply == batch.map(each => "STORED {each}\n").join(""), "every set is stored")
+  }
+}
+
 // A reply to SINCE or SINCE-TLE.
 pub data Page { sets: Text, has_more: Bool, point: Text }
 
@@ -130,11 +154,15 @@ pub fn read_page(reply: Str) -> Page {
   Page { sets: reply.trim_suffix("{last_line}\n"), has_more: ending == "MORE", point: next }
 }
 
-// Follows SINCE from 0 to the end.
-pub fn latest_point(port: net.Port) -> Text {
-  var page = page_since(port, "0")
-  while page.has_more { page = page_since(port, page.point) }
-  page.point
+// Follows SINCE or SINCE-TLE from 0 to the end, and returns the last point.
+pub fn follow_to_end(port: net.Port, request: Str, on_page: fn(Page)) -> Text {
+  var point = "0"
+  loop {
+    page = page_since(port, point, request)
+    on_page(page)
+    point = page.point
+    if not page.has_more { return point }
+  }
 }
 
 // Pushes new satellites until one is refused. Returns those that were stored.

@@ -3,29 +3,13 @@ import net
 import settings
 import tasks
 import ./driver {
-  ask, check, for_a_thousand, read_page, set, start_relay, stop_and_remove_data, with_check_digit,
+  ask, check, first_satellites, for_a_thousand, padded_set, read_page, receive, send, set,
+  start_relay, stop_and_remove_data, store,
 }
 
 // README.md says that this allows 64 connections.
 const memory = "256M"
 const max_clients = 64
-
-fn nth_set(satellite: Int, n: Int) -> Text {
-  with_check_digit("1 {satellite} 2026-01-0{n}T00:00:00Z {n} ")
-    + with_check_digit("2 {satellite} x ")
-}
-
-fn send(client: net.Conn, text: Str) {
-  check(Net.write(client, text) is :sent, "the request is sent")
-}
-
-// Reads this many lines, or all that come before the connection is closed.
-fn receive(client: net.Conn, lines: Size) -> Text {
-  var reply = List<u8>()
-  while reply.count(byte => byte == '\n') < lines
-    and tasks.limit_waits(30s, () => Net.read(client, edit reply, 64 << 10)) is :ok(_) {}
-  reply.utf8_lossy()
-}
 
 fn is_closed(client: net.Conn) -> Bool {
   var sent = List<u8>()
@@ -39,7 +23,7 @@ fn connect(port: net.Port, count: Size) -> List<net.Conn> {
 }
 
 fn check_idle_stations(port: net.Port, count: Size) {
-  check(ask(port, "PUSH 1\n{nth_set(7, 1)}") == "STORED 7\n", "the first set is stored")
+  store(port, [7], each => padded_set(each, 1))
   stations = connect(port, count)
   points = stations.map(station => {
     send(station, "SINCE 0 7\n")
@@ -47,12 +31,12 @@ fn check_idle_stations(port: net.Port, count: Size) {
   })
 
   _ = tasks.sleep(7s)
-  check(ask(port, "PUSH 1\n{nth_set(7, 2)}") == "STORED 7\n", "a tracker gets in")
+  check(ask(port, "PUSH 1\n{padded_set(7, 2)}") == "STORED 7\n", "a tracker gets in")
   closed = List.filled_by(count, i => i).filter(i => is_closed(stations[i]))
   check(closed.size == count + 1 - max_clients, "a station gives way only if there's no room")
   for i in closed {
     page = read_page(ask(port, "SINCE {points[i]} 7\n"))
-    check(page.sets == nth_set(7, 2) and not page.has_more, "it goes on from its point")
+    check(page.sets == padded_set(7, 2) and not page.has_more, "it goes on from its point")
   }
 }
 
@@ -77,7 +61,7 @@ fn keep_busy(port: net.Port, stations: [net.Conn], step: fn(Int)) {
 fn check_slow_push(port: net.Port) {
   stations = connect(port, max_clients - 1)
   tracker = net.connect("127.0.0.1", port)
-  sets = List.filled_by(5, i => nth_set(i + 1, 1)).join("")
+  sets = List.filled_by(5, i => padded_set(i + 1, 1)).join("")
   send(tracker, "PUSH 5\n")
   keep_busy(port, stations, second => send(tracker, "{sets.lines()[second]}\n"))
   check(
@@ -87,8 +71,8 @@ fn check_slow_push(port: net.Port) {
 }
 
 fn check_slow_reader(port: net.Port) {
+  store(port, first_satellites(1_000), each => set(each, 1))
   sets = for_a_thousand(1, each => set(each, 1))
-  check(ask(port, "PUSH 1000\n{sets}").count("STORED") == 1_000, "the longest sets are stored")
   stations = connect(port, max_clients - 1)
   reader = net.connect("127.0.0.1", port)
   send(reader, "PULL{for_a_thousand(1, each => " {each}")}\n")

@@ -4,7 +4,7 @@ import exec
 import net
 import settings
 import ./driver {
-  ask, check, check_too_little_memory, exchange, for_a_thousand, kill, page_since, read_page,
+  ask, check, check_too_little_memory, exchange, follow_to_end, for_a_thousand, kill, read_page,
   relay_command, set, sets_per_push, start_relay, stop,
 }
 
@@ -30,19 +30,15 @@ fn freshest(satellite: Int) -> Text {
 }
 
 fn check_every_set(port: net.Port) {
-  var seen = Set<Int>(), point = "0"
-  loop {
-    page = page_since(port, point)
+  var seen = Set<Int>()
+  _ = follow_to_end(port, "SINCE", page => {
     lines = page.sets.lines()
     for at in 0..lines.size by 2 {
       satellite = lines[at].words().get(1)?.to_int() else panic("no satellite in {lines[at]}")
       check("{lines[at]}\n{lines[at + 1]}\n" == freshest(satellite), "each set is the freshest")
       check(seen.add(satellite), "no set comes twice")
     }
-
-    if not page.has_more { break }
-    point = page.point
-  }
+  })
 
   check(seen.size == satellite_count, "no set is missing")
 }

@@ -4,8 +4,8 @@ import net
 import settings
 import tasks
 import ./driver {
-  ask, check, fill_until_refused, for_a_thousand, latest_point, page_since, set, sets_per_push,
-  start_relay, stop,
+  ask, check, fill_until_refused, follow_to_end, for_a_thousand, page_since, receive, send, set,
+  start_relay, stop, store,
 }
 
 // A limit allows one connection for each 4 MB.
@@ -16,11 +16,8 @@ const empty_reply = "NONE 1\nEND\n"
 
 // Asks for a satellite that isn't held, and leaves the connection open.
 fn pull_on(client: net.Conn) -> Text {
-  check(Net.write(client, "PULL 1\n") is :sent, "the request is sent")
-  var reply = List<u8>()
-  while reply != empty_reply
-    and tasks.limit_waits(30s, () => Net.read(client, edit reply, 100)) is :ok(_) {}
-  reply.utf8_lossy()
+  send(client, "PULL 1\n")
+  receive(client, lines: 2)
 }
 
 fn check_too_many_clients(port: net.Port) {
@@ -51,16 +48,10 @@ fn check_too_many_clients(port: net.Port) {
 fn check_too_many_satellites(port: net.Port) {
   stored = fill_until_refused(port, 0)
   check(stored.size == 32 * 1_024 / 3, "a satellite is taken for each 3 KB of the limit")
-  before_updates = latest_point(port)
+  before_updates = follow_to_end(port, "SINCE", _ => {})
 
-  for satellites in stored.chunks(sets_per_push) {
-    longest_sets = satellites.map(each => set(each, 2)).join("")
-    check(
-      ask(port, "PUSH {satellites.size}\n{longest_sets}")
-        == satellites.map(each => "STORED {each}\n").join(""),
-      "the satellites that are held stay up to date, though their sets grow",
-    )
-  }
+  // The satellites that are held stay up to date, though their sets grow.
+  store(port, stored, each => set(each, 2))
 
   updates = for_a_thousand(1, each => set(each, 2))
   check(

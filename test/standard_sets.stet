@@ -4,8 +4,8 @@
 import net
 import settings
 import ./driver {
-  ask, check, exchange, for_a_thousand, kill, page_since, read_page, sets_per_push, start_relay,
-  stop_and_remove_data, with_check_digit,
+  ask, check, exchange, first_satellites, follow_to_end, for_a_thousand, kill, read_page,
+  sets_per_push, start_relay, stop_and_remove_data, store, with_check_digit,
 }
 
 const letters = "ABCDEFGHJKLMNPQRSTUVWXYZ"
@@ -25,21 +25,14 @@ fn in_own_form(satellite: Int) -> Text {
     + with_check_digit("2 {satellite} {elements} -.00002182 -12345-6 -11606-4 ")
 }
 
-fn store(port: net.Port, satellites: [Int]) {
-  for batch in satellites.chunks(sets_per_push) {
-    reply = ask(port, "PUSH {batch.size}\n{batch.map(standard_set).join("")}")
-    check(reply == batch.map(each => "STORED {each}\n").join(""), "every set is stored")
-  }
-}
-
 fn check_pages(port: net.Port, request: Str, satellites: [Int], lines: fn(Int) -> Text) {
-  var point = "0"
-  for batch in satellites.chunks(sets_per_push) {
-    page = page_since(port, point, request)
-    check(page.sets == batch.map(lines).join(""), "{request} gives every set, in order")
-    check(page.has_more == (batch.last() != satellites.last()), "only the last page ends in END")
-    point = page.point
-  }
+  var served = 0
+  _ = follow_to_end(port, request, page => {
+    due = satellites[served..].first_items(sets_per_push)
+    check(page.sets == due.map(lines).join(""), "{request} gives every set, in order")
+    served += due.size
+    check(page.has_more == (served < satellites.size), "only the last page ends in END")
+  })
 }
 
 // The smaller limit allows eight clients.
@@ -59,9 +52,9 @@ fn check_largest_lists(port: net.Port, request: Str, lines: fn(Int) -> Text) {
 }
 
 fn check_a_relay(port: net.Port, memory: Str, count: Size, is_full: Bool) {
-  satellites = List.filled_by(count, i => i + 1)
+  satellites = first_satellites(count)
   var relay = start_relay(port, memory)
-  store(port, satellites)
+  store(port, satellites, standard_set)
   if is_full {
     reply = ask(port, "PUSH 1\n{standard_set(count + 1)}")
     check(reply == "REFUSED {count + 1} satellite no-room\n", "there's no room for one more")

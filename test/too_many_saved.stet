@@ -5,49 +5,43 @@ import net
 import random
 import settings
 import ./driver {
-  ask, check, check_too_little_memory, kill, latest_point, longest_line, padded_set, page_since,
-  sets_per_push, start_relay, stop, stop_and_remove_data,
+  check, check_too_little_memory, first_satellites, follow_to_end, kill, longest_line, padded_set,
+  page_since, start_relay, stop, stop_and_remove_data, store,
+}
+
+fn longest_set(satellite: Int, version: Int) -> Text {
+  padded_set(satellite, version, longest_line)
 }
 
 fn longest_sets(satellites: [Int], version: Int) -> Text {
-  satellites.map(each => padded_set(each, version, longest_line)).join("")
+  satellites.map(each => longest_set(each, version)).join("")
 }
 
-fn store(port: net.Port, satellites: [Int], version: Int) {
-  for batch in satellites.chunks(sets_per_push) {
-    reply = ask(port, "PUSH {batch.size}\n{longest_sets(batch, version)}")
-    check(reply == batch.map(each => "STORED {each}\n").join(""), "every set is stored")
-  }
-}
-
-fn check_serves(port: net.Port, sets: Str) {
-  var page = page_since(port, "0"), served = copy page.sets
-  while page.has_more {
-    page = page_since(port, page.point)
-    served += page.sets
-  }
-
+// Returns the point at the end.
+fn check_serves(port: net.Port, sets: Str) -> Text {
+  var served = ""
+  point = follow_to_end(port, "SINCE", page => served.add(page.sets))
   check(served == sets, "exactly the saved sets are served")
+  point
 }
 
 fn check_one_too_many(port: net.Port) {
-  fitting = List.filled_by(10_922, i => i + 1)
+  fitting = first_satellites(10_922)
   var relay = start_relay(port, memory: none)
-  store(port, fitting, 1)
+  store(port, fitting, each => longest_set(each, 1))
   stop(relay)
 
   relay = start_relay(port, "32M")
-  check_serves(port, longest_sets(fitting, 1))
-  point = latest_point(port)
+  point = check_serves(port, longest_sets(fitting, 1))
   stop(relay)
 
   relay = start_relay(port, "64M")
-  store(port, [10_923], 1)
+  store(port, [10_923], each => longest_set(each, 1))
   stop(relay)
 
   check_too_little_memory(port, "32M", count: 10_923, needed: 33, timeout: 20s)
   relay = start_relay(port, "33M")
-  check_serves(port, longest_sets(fitting + [10_923], 1))
+  _ = check_serves(port, longest_sets(fitting + [10_923], 1))
   check(page_since(port, point).sets == longest_sets([10_923], 1), "an earlier point still works")
   stop_and_remove_data(relay)
 }
@@ -68,8 +62,8 @@ fn check_drawn_sizes(port: net.Port) {
     var relay = start_relay(port, "512M")
     added = List.filled_by(next_count - count, i => count + 1 + i)
     count = next_count
-    store(port, added.reversed(), 1)
-    store(port, added, 2)
+    store(port, added.reversed(), each => longest_set(each, 1))
+    store(port, added, each => longest_set(each, 2))
     sets += longest_sets(added, 2)
     if rng.chance(0.5) { stop(relay) } else { kill(relay) }
 
@@ -79,7 +73,7 @@ fn check_drawn_sizes(port: net.Port) {
     }
 
     relay = start_relay(port, "{needed}M")
-    check_serves(port, sets)
+    _ = check_serves(port, sets)
     stop(relay)
   }
 

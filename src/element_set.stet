@@ -1,4 +1,4 @@
-// An element set, and the two lines that it was pushed in. This module checks the check digits and
+// An element set, and the two lines that it was pushed in. This module tests the check digits and
 // tells the two forms apart. `tle` reads a standard set, and `own_form` reads any other.
 must not panic
 

@@ -192,8 +192,8 @@ pub fn State.pull(self, satellites: [Satellite]) -> List<ElementSet?> {
   satellites.map(satellite => copy @catalog.freshest(satellite))
 }
 
-// Has this run take any such sets, so that they can have points. If the log can't record that, they
-// stay without, since a point that was given then wouldn't last through a restart.
+// Makes any such sets this run's, so that they can have points. If the log can't record that, they
+// go without, since a point that was given then wouldn't last through a restart.
 pub fn State.adopt_sets_from_before_runs(edit self) {
   if not @catalog.has_sets_without_a_run() { return }
   @begin_run() catch reason {
@@ -204,11 +204,11 @@ pub fn State.adopt_sets_from_before_runs(edit self) {
 // A page, and the point for its end.
 pub data News { page: Page, next: Point }
 
-// The sets are from before runs were saved, and the log hasn't been able to give them one.
+// The sets are from before runs were saved, and the disk hasn't yet let this run adopt them.
 pub data NoPointsYet {}
 
-// Answers a SINCE. If the disk was full at the start, this is what tries the adoption again. That's
-// a call of its own so that the rest only reads, and can't end the relay by a panic.
+// Answers a SINCE, after trying the adoption again in case the disk was full at the start. These
+// are two calls so that `news_since` only reads, since a panic in an edit would end the relay.
 pub fn ask_for_news(since: Point, scope: Scope, max_changes: PageSize) -> News? {
   Relay.adopt_sets_from_before_runs()
   Relay.news_since(since, scope, max_changes)

@@ -1,10 +1,10 @@
 // Reading requests, and when a connection is closed. src/talk.tests has who gives way to a new
 // client.
 import net
-import server/scenarios { checkpoint, send_sigterm, set_disk_fault, write_bytes }
+import server/scenarios { checkpoint, send_sigterm, set_disk_fault, wait, write_bytes }
 import ../main { with_relay, with_relay_in_january }
 import ../samples { first_of_7, push_request, Sample, sample }
-import ./helpers/clients { call, pull, push, send }
+import ./helpers/clients { call, pull, push, send, store }
 
 with scenarios
 
@@ -48,15 +48,19 @@ test "a push that's cut off, or has a line that's too long, stores none of its s
   })
 }
 
+fn read_to_end(client: net.Conn) -> List<u8> {
+  var reply = List<u8>()
+  while Net.read(client, edit reply, 64 << 10) is :ok(_) {}
+  reply
+}
+
 test "a push whose last line has no ending isn't stored, though what came before it is answered" {
   with_relay_in_january(() => {
     // A scene's own connections can't close just their sending side.
     client = net.connect("127.0.0.1", scenarios.port)
     expect Net.write(client, "PULL 7\nPUSH 1\n{first_of_7.trim_suffix("\n")}") is :sent
     _ = Net.shutdown(client)
-    var reply = List<u8>()
-    while Net.read(client, edit reply, 100) is :ok(_) {}
-    expect reply == "NONE 7\nEND\n"
+    expect read_to_end(client) == "NONE 7\nEND\n"
     expect pull("7") == "NONE 7\nEND\n"
   })
 }
@@ -138,6 +142,22 @@ test "a request that takes over a minute closes the connection, though its bytes
     expect not write_bytes("tracker", "2 5", 13s).is_closed()
     expect closes_within("tracker", 4s)
     expect pull("5") == "NONE 5\nEND\n"
+  })
+}
+
+test "a client that reads none of a reply for a minute is closed, and not before" {
+  with_relay(() => {
+    store([sample(5, 1, 1)])
+
+    // This is more than the network takes for a client that isn't reading.
+    whole = sample(5, 1, 1).lines().repeat(1_000) + "END\n"
+    client = net.connect("127.0.0.1", scenarios.port)
+    expect Net.write(client, "PULL{" 5".repeat(1_000)}\n".repeat(10)) is :sent
+    _ = Net.shutdown(client)
+
+    stall = each(58s, 62s)
+    wait(stall)
+    expect (read_to_end(client) == whole.repeat(10)) == (stall < 1m)
   })
 }
 
